@@ -1,0 +1,3 @@
+// Matches paths against patterns such as `src/**/*.{png,svg}`.
+
+pub module
