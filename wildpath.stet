@@ -1,3 +1,21 @@
 // Matches paths against patterns such as `src/**/*.{png,svg}`.
 
 pub module
+
+import ./core/matcher
+import ./core/parser
+import ./core/segments { Segment }
+
+pub type ParseError = parser.ParseError
+pub type Problem = parser.Problem
+
+// A parsed pattern, which can be used on any number of paths.
+pub type Pattern { segments: List<Segment> }
+
+// Fails at the first mistake that it finds in the pattern.
+pub fn parse(text: Str) -> Pattern fails ParseError {
+  Pattern { segments: parser.parse(text.char_list()) }
+}
+
+// Returns whether the whole path matches. It's compared as it's spelled, with `/` between names.
+pub fn Pattern.matches(self, path: Str) -> Bool { matcher.matches(@segments, path.char_list()) }

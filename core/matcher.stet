@@ -1,0 +1,52 @@
+// Matches a path by following every way through the segments at once, one character at a time.
+// It never backtracks, and visits each state at most once for each character.
+import ./segments { Segment, separator }
+import ./states { State, StateSet }
+
+pub fn matches(segments: [Segment], path: [Char]) -> Bool {
+  states_after(segments, path).has(State { at: segments.size })
+}
+
+// Returns the states that a match may be in once it has read all of `text`.
+fn states_after(segments: [Segment], text: [Char]) -> StateSet {
+  var current = StateSet.new(segments.size), next = StateSet.new(segments.size)
+  current.add(State { at: 0 })
+  add_free_moves(segments, edit current)
+  for char in text {
+    advance(segments, current, char, edit next)
+    swap(edit current, edit next)
+    if current.members.is_empty() { break }
+  }
+
+  current
+}
+
+// Fills `next` with the states that `current` leads to by reading one character.
+fn advance(segments: [Segment], current: StateSet, char: Char, edit next: StateSet) {
+  next.clear()
+  for state in current.members {
+    if state_after(segments, state, char) is some(target) { next.add(target) }
+  }
+
+  add_free_moves(segments, edit next)
+}
+
+// Returns where reading `char` leads, or none if this state can't read it.
+fn state_after(segments: [Segment], state: State, char: Char) -> State? {
+  following = State { at: state.at + 1 }
+  match try segments.get(state.at) {
+    :literal(expected) => if char == expected { following } else { none }
+    :any_char => if char != separator { following } else { none }
+    :star => if char != separator { state } else { none }
+  }
+}
+
+// Adds every state that can be reached without reading a character.
+fn add_free_moves(segments: [Segment], edit states: StateSet) {
+  var visited: Size = 0
+  while visited < states.members.size {
+    state = states.members[visited]
+    if segments.get(state.at) is some(:star) { states.add(State { at: state.at + 1 }) }
+    visited += 1
+  }
+}

@@ -1,0 +1,8 @@
+// The parts that a pattern is parsed into.
+
+pub const separator: Char = '/'
+
+pub type Segment =
+  | literal(Char)
+  | any_char  // ?
+  | star      // *
