@@ -2,12 +2,13 @@
 
 pub module
 
+import ./core/errors
 import ./core/matcher
 import ./core/parser
 import ./core/segments { Segment }
 
-pub type ParseError = parser.ParseError
-pub type Problem = parser.Problem
+pub type ParseError = errors.ParseError
+pub type Problem = errors.Problem
 
 // A parsed pattern, which can be used on any number of paths.
 pub type Pattern { segments: List<Segment> }

@@ -45,3 +45,57 @@ test "a backslash needs a character after it" {
 test "many stars don't cause backtracking" {
   expect not is_match("*a".repeat(100) + "b", "a".repeat(300))
 }
+
+// Classes.
+test is_match {
+  "*.[ch]", "a.h" => true
+  "*.[ch]", "a.o" => false
+  "[a-cx]", "a"   => true
+  "[a-cx]", "c"   => true
+  "[a-cx]", "d"   => false
+  "[a-cx]", "x"   => true
+  "[a-a]", "a"    => true
+  "[α-ω]", "λ"    => true
+  "[!a-c]", "d"   => true
+  "[^a-c]", "b"   => false
+  "[!a]", ""      => false
+  "[a!]", "!"     => true
+  "[]]", "]"      => true
+  "[!]]", "]"     => false
+  "[-a]", "-"     => true
+  "[a-]", "-"     => true
+  "[a-c-e]", "d"  => false
+  `[a\-c]`, "b"   => false
+  `[a\]]`, "]"    => true
+  "[*?[]", "a"    => false
+  "a]", "a]"      => true
+}
+
+test "no class matches a separator" {
+  expect not is_match(each("a[!x]b", "a[/]b", "a[+-9]b"), "a/b")
+}
+
+test mistake {
+  "src/[ab"  => (:unclosed_bracket, 4)
+  "[a]é["    => (:unclosed_bracket, 4)
+  "[]"       => (:unclosed_bracket, 0)
+  "[!]"      => (:unclosed_bracket, 0)
+  "[a-"      => (:unclosed_bracket, 0)
+  `[a\]`     => (:unclosed_bracket, 0)
+  `[a\`      => (:unfinished_escape, 2)
+  `\[a`      => none
+  "x[z-a]"   => (:backward_range, 2)
+  "[0-9a-Z]" => (:backward_range, 4)
+  `[\b-\a]`  => (:backward_range, 1)
+}
+
+test "a mistake prints its problem and its position" {
+  message = {
+    _ = parse("*.[z-a]")
+    ""
+  } catch e {
+    "{e}"
+  }
+
+  expect message == "backward character range at position 3"
+}

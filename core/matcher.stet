@@ -37,6 +37,7 @@ fn state_after(segments: [Segment], state: State, char: Char) -> State? {
   match try segments.get(state.at) {
     :literal(expected) => if char == expected { following } else { none }
     :any_char => if char != separator { following } else { none }
+    :class(class) => if char != separator and class.has(char) { following } else { none }
     :star => if char != separator { state } else { none }
   }
 }

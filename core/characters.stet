@@ -1,0 +1,41 @@
+// Reads the parts of a pattern that stand for one character. Each function takes the position
+// where its part starts, and also returns the position after it.
+import ./errors { ParseError }
+import ./segments { Class, Range }
+
+// Reads a character, which may be escaped.
+pub fn read_char(text: [Char], at: Size) -> (Char, Size) fails ParseError {
+  if text[at] != '\\' { return (text[at], at + 1) }
+  escaped = text.get(at + 1) else fail ParseError { problem: :unfinished_escape, position: at }
+  (escaped, at + 2)
+}
+
+// Reads a class such as [a-z_], from its opening bracket.
+pub fn read_class(text: [Char], start: Size) -> (Class, Size) fails ParseError {
+  is_negated = text.get(start + 1) is some('!' | '^')
+  var ranges = List<Range>(), at: Size = start + if is_negated { 2 } else { 1 }
+  while at < text.size {
+    // A class can't be empty, so a ] that comes first is one of its members.
+    if text[at] == ']' and not ranges.is_empty() { return (Class { ranges, is_negated }, at + 1) }
+
+    (range, end) = read_range(text, at)
+    ranges.push(range)
+    at = end
+  }
+
+  fail ParseError { problem: :unclosed_bracket, position: start }
+}
+
+// Reads a range such as a-z, or a single character. A dash that ends the class is just a dash.
+fn read_range(text: [Char], start: Size) -> (Range, Size) {
+  (first, dash) = read_char(text, start)
+  is_range = dash + 1 < text.size and text[dash] == '-' and text[dash + 1] != ']'
+  if not is_range { return (Range { first, last: first }, dash) }
+
+  (last, end) = read_char(text, dash + 1)
+  if last < first {
+    fail ParseError { problem: :backward_range, position: start }
+  }
+
+  (Range { first, last }, end)
+}

@@ -1,0 +1,14 @@
+// The mistakes that a pattern can have.
+
+pub table Problem   | message: Str {
+  unclosed_bracket  | "unclosed ["
+  backward_range    | "backward character range"
+  unfinished_escape | "nothing follows the backslash"
+}
+
+// The position counts the characters before the mistake, so the first character is at 0.
+pub data ParseError { problem: Problem, position: Size }
+
+pub ParseError is Shown {
+  fn text(self) -> Text { "{@problem.message} at position {@position}" }
+}
