@@ -1,3 +1,6 @@
+import glob
+import ./core/named_classes { NamedClass }
+
 fn is_match(pattern: Str, path: Str) -> Bool { parse(pattern).matches(path) }
 
 // Returns the problem and its position, or none if the pattern is valid.
@@ -98,4 +101,29 @@ test "a mistake prints its problem and its position" {
   }
 
   expect message == "backward character range at position 3"
+}
+
+// Named classes.
+test is_match {
+  "[[:digit:]_]", "7"          => true
+  "[[:digit:]_]", "_"          => true
+  "[![:digit:][:upper:]]", "A" => false
+  "[![:digit:][:upper:]]", "a" => true
+  "[[:alpha:]]", "é"           => false
+  "[[:a]", ":"                 => true
+}
+
+test "a misspelled class name is reported" {
+  expect mistake("x[a[:digits:]]") == (:unknown_class, 3)
+  expect mistake("[[:digit:]") == (:unclosed_bracket, 0)
+}
+
+test "named classes have the same members as in the glob library" {
+  name = each(NamedClass.all).name
+  text = "[[:{name}:]]"
+  pattern = parse(text)
+  for byte in u8(0)..128 {
+    path = "{Char(byte)}"
+    expect pattern.matches(path) == glob.fnmatch(text, path, glob.Options { is_path: true })
+  }
 }

@@ -1,6 +1,7 @@
 // Reads the parts of a pattern that stand for one character. Each function takes the position
 // where its part starts, and also returns the position after it.
 import ./errors { ParseError }
+import ./named_classes { NamedClass }
 import ./segments { Class, Range }
 
 // Reads a character, which may be escaped.
@@ -18,9 +19,17 @@ pub fn read_class(text: [Char], start: Size) -> (Class, Size) fails ParseError {
     // A class can't be empty, so a ] that comes first is one of its members.
     if text[at] == ']' and not ranges.is_empty() { return (Class { ranges, is_negated }, at + 1) }
 
-    (range, end) = read_range(text, at)
-    ranges.push(range)
-    at = end
+    if read_class_name(text, at) is some((name, end)) {
+      named = NamedClass.from_name(name)
+        else fail ParseError { problem: :unknown_class, position: at }
+
+      ranges.append(named.ranges())
+      at = end
+    } else {
+      (range, end) = read_range(text, at)
+      ranges.push(range)
+      at = end
+    }
   }
 
   fail ParseError { problem: :unclosed_bracket, position: start }
@@ -38,4 +47,13 @@ fn read_range(text: [Char], start: Size) -> (Range, Size) {
   }
 
   (Range { first, last }, end)
+}
+
+// Reads a name such as [:digit:], if there's one here.
+fn read_class_name(text: [Char], start: Size) -> (Text, Size)? {
+  ['[', ':', ..] = text[start..] else return none
+  rest = text[start + 2..]
+  size = try rest.find_where(char => char is not ('a'..='z' | 'A'..='Z'))
+  [':', ']', ..] = rest[size..] else return none
+  (Text.from_chars(rest[..size]), start + size + 4)
 }

@@ -3,6 +3,7 @@
 pub table Problem   | message: Str {
   unclosed_bracket  | "unclosed ["
   backward_range    | "backward character range"
+  unknown_class     | "unknown class name"
   unfinished_escape | "nothing follows the backslash"
 }
 
