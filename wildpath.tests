@@ -127,3 +127,40 @@ test "named classes have the same members as in the glob library" {
     expect pattern.matches(path) == glob.fnmatch(text, path, glob.Options { is_path: true })
   }
 }
+
+// Braces.
+test is_match {
+  `*.{png,svg}`, "a.png"     => true
+  `*.{png,svg}`, "a.svg"     => true
+  `*.{png,svg}`, "a."        => false
+  `*.{png,svg}`, "a.pngsvg"  => false
+  `a{,.bak}`, "a"            => true
+  `{a,b{c,d},e}f`, "bdf"     => true
+  `{a,b{c,d},e}f`, "bf"      => false
+  `{src/*,lib}/a`, "src/x/a" => true
+  `{a}{}`, "a"               => true
+  `{a\,b,c}`, "a,b"          => true
+  `{[,}],c}`, "}"            => true
+  `a,b}`, "a,b}"             => true
+  `*{*,a}`, "x/y"            => false
+}
+
+test "the first brace that's left open is reported" {
+  expect mistake(`*.{png,svg`) == (:unclosed_brace, 2)
+  expect mistake(`{a}{b,{c}`) == (:unclosed_brace, 3)
+  expect mistake(`{a,{b`) == (:unclosed_brace, 0)
+  expect mistake(`{a\}`) == (:unclosed_brace, 0)
+  expect mistake(`{a,[b}`) == (:unclosed_bracket, 3)
+}
+
+test "braces with 2^200 combinations aren't expanded" {
+  pattern = parse(`{a,*}`.repeat(200) + "b")
+  expect pattern.matches("a".repeat(200) + "b")
+  expect not pattern.matches("a".repeat(200))
+}
+
+test "braces can be nested to any depth" {
+  depth = 100_000
+  pattern = parse(`{a,`.repeat(depth) + "b" + "}".repeat(depth))
+  expect pattern.matches("a") and pattern.matches("b") and not pattern.matches("c")
+}

@@ -2,6 +2,7 @@
 
 pub table Problem   | message: Str {
   unclosed_bracket  | "unclosed ["
+  unclosed_brace    | "unclosed \{"
   backward_range    | "backward character range"
   unknown_class     | "unknown class name"
   unfinished_escape | "nothing follows the backslash"

@@ -39,6 +39,7 @@ fn state_after(segments: [Segment], state: State, char: Char) -> State? {
     :any_char => if char != separator { following } else { none }
     :class(class) => if char != separator and class.has(char) { following } else { none }
     :star => if char != separator { state } else { none }
+    :fork(_) | :jump(_) => none
   }
 }
 
@@ -46,8 +47,21 @@ fn state_after(segments: [Segment], state: State, char: Char) -> State? {
 fn add_free_moves(segments: [Segment], edit states: StateSet) {
   var visited: Size = 0
   while visited < states.members.size {
-    state = states.members[visited]
-    if segments.get(state.at) is some(:star) { states.add(State { at: state.at + 1 }) }
+    (first, second) = free_moves(segments, states.members[visited])
+    if first is some(target) { states.add(target) }
+    if second is some(target) { states.add(target) }
     visited += 1
+  }
+}
+
+// Returns the states, at most two, that this one leads to without reading a character.
+fn free_moves(segments: [Segment], state: State) -> (State?, State?) {
+  segment = segments.get(state.at) else return (none, none)
+  following = State { at: state.at + 1 }
+  match segment {
+    :literal(_) | :any_char | :class(_) => (none, none)
+    :star => (following, none)
+    :fork(at) => (following, State { at })
+    :jump(at) => (State { at }, none)
   }
 }

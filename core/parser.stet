@@ -3,15 +3,48 @@ import ./characters { read_char, read_class }
 import ./errors { ParseError }
 import ./segments { Segment }
 
+// A pair of braces that hasn't been closed yet. Its forks and jumps are filled in as their targets
+// become known, and until then they lead to the next segment.
+type Group {
+  position: Size,          // Where its { is in the text.
+  fork: Size,              // The index of the fork before the alternative that's being read.
+  exits: List<Size> = [],  // The indexes of the jumps that end its earlier alternatives.
+}
+
 pub fn parse(text: [Char]) -> List<Segment> fails ParseError {
-  var segments = List<Segment>(), at: Size = 0
+  var segments = List<Segment>(), groups = List<Group>(), at: Size = 0
   while at < text.size {
-    (segment, end) = read_segment(text, at)
-    segments.push(segment)
-    at = end
+    if text[at] == '{' {
+      groups.push(Group { position: at, fork: segments.size })
+      segments.push(:fork(segments.size + 1))
+      at += 1
+    } else if text[at] == ',' and edit groups.last() is some(group) {
+      start_alternative(edit segments, edit group)
+      at += 1
+    } else if text[at] == '}' and groups.pop() is some(group) {
+      for exit in group.exits { segments[exit] = :jump(segments.size) }
+      at += 1
+    } else {
+      (segment, end) = read_segment(text, at)
+      segments.push(segment)
+      at = end
+    }
+  }
+
+  if groups.first() is some(group) {
+    fail ParseError { problem: :unclosed_brace, position: group.position }
   }
 
   segments
+}
+
+// Ends the current alternative with a jump, and points its fork at a new one.
+fn start_alternative(edit segments: List<Segment>, edit group: Group) {
+  group.exits.push(segments.size)
+  segments.push(:jump(segments.size + 1))
+  segments[group.fork] = :fork(segments.size)
+  group.fork = segments.size
+  segments.push(:fork(segments.size + 1))
 }
 
 // Returns the segment that starts at `at`, and the position after it.

@@ -7,11 +7,17 @@ pub data Range { first: Char, last: Char } where first <= last
 
 pub data Class { ranges: List<Range>, is_negated: Bool }
 
+// Braces become forks and jumps, which read nothing and hold the index of a later segment. The list
+// is therefore flat, and nothing has to recurse, however deeply the braces are nested.
+//
+//     {a,b}c    0: fork(3)   1: a   2: jump(5)   3: fork(4)   4: b   5: c
 pub type Segment =
   | literal(Char)
   | any_char      // ?
   | class(Class)  // [a-z]
   | star          // *
+  | fork(Size)    // Goes on either with the next segment, or with this one.
+  | jump(Size)
 
 pub fn Class.has(self, char: Char) -> Bool {
   @ranges.any(range => range.first <= char <= range.last) != @is_negated
