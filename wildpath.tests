@@ -164,3 +164,34 @@ test "braces can be nested to any depth" {
   pattern = parse(`{a,`.repeat(depth) + "b" + "}".repeat(depth))
   expect pattern.matches("a") and pattern.matches("b") and not pattern.matches("c")
 }
+
+// Two stars.
+test is_match {
+  `src/**/*.{png,svg}`, "src/a.png"          => true
+  `src/**/*.{png,svg}`, "src/ui/icons/a.svg" => true
+  `src/**/*.{png,svg}`, "src/ui/a.gif"       => false
+  `src/**/*.{png,svg}`, "srca.png"           => false
+  "**", "a/b/c"                              => true
+  "**/a", "a"                                => true
+  "**/a", "/x/y/a"                           => true
+  "**/a", "xa"                               => false
+  "a/**", "a/b/c"                            => true
+  "a/**", "a"                                => false
+  "a/**/b", "a/xb"                           => false
+  "a/**/**/b", "a/b"                         => true
+  "a/***/b", "a/b"                           => true
+  "src/**.png", "src/ui/a.png"               => true
+  "a**/b", "ax/y/b"                          => true
+  "a**/b", "ab"                              => false
+  `\**`, "*/a"                               => false
+}
+
+// Two stars can stand for no folders, even if braces come between them and their slashes.
+test is_match {
+  `{src/**,lib}/a`, "src/a" => true
+  `{src/**,lib}/a`, "liba"  => false
+  `**{/a,b}`, "a"           => true
+  `{x/,y}**/a`, "x/a"       => true
+  `{x/,y}**/a`, "ya"        => false
+  `a{,/**}`, "a"            => true
+}

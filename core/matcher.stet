@@ -11,7 +11,7 @@ pub fn matches(segments: [Segment], path: [Char]) -> Bool {
 fn states_after(segments: [Segment], text: [Char]) -> StateSet {
   var current = StateSet.new(segments.size), next = StateSet.new(segments.size)
   current.add(State { at: 0 })
-  add_free_moves(segments, edit current)
+  add_free_moves(segments, edit current, at_name_start: true)
   for char in text {
     advance(segments, current, char, edit next)
     swap(edit current, edit next)
@@ -28,26 +28,28 @@ fn advance(segments: [Segment], current: StateSet, char: Char, edit next: StateS
     if state_after(segments, state, char) is some(target) { next.add(target) }
   }
 
-  add_free_moves(segments, edit next)
+  add_free_moves(segments, edit next, at_name_start: char == separator)
 }
 
 // Returns where reading `char` leads, or none if this state can't read it.
 fn state_after(segments: [Segment], state: State, char: Char) -> State? {
+  if state.skips_separator { return none }
   following = State { at: state.at + 1 }
   match try segments.get(state.at) {
     :literal(expected) => if char == expected { following } else { none }
     :any_char => if char != separator { following } else { none }
     :class(class) => if char != separator and class.has(char) { following } else { none }
     :star => if char != separator { state } else { none }
+    :double_star => state
     :fork(_) | :jump(_) => none
   }
 }
 
 // Adds every state that can be reached without reading a character.
-fn add_free_moves(segments: [Segment], edit states: StateSet) {
+fn add_free_moves(segments: [Segment], edit states: StateSet, at_name_start: Bool) {
   var visited: Size = 0
   while visited < states.members.size {
-    (first, second) = free_moves(segments, states.members[visited])
+    (first, second) = free_moves(segments, states.members[visited], at_name_start)
     if first is some(target) { states.add(target) }
     if second is some(target) { states.add(target) }
     visited += 1
@@ -55,13 +57,16 @@ fn add_free_moves(segments: [Segment], edit states: StateSet) {
 }
 
 // Returns the states, at most two, that this one leads to without reading a character.
-fn free_moves(segments: [Segment], state: State) -> (State?, State?) {
+fn free_moves(segments: [Segment], state: State, at_name_start: Bool) -> (State?, State?) {
   segment = segments.get(state.at) else return (none, none)
   following = State { at: state.at + 1 }
   match segment {
+    :fork(at) => (State { ..state, at: following.at }, State { ..state, at })
+    :jump(at) => (State { ..state, at }, none)
+    :literal(char) if char == separator and state.skips_separator => (following, none)
+    _ if state.skips_separator => (none, none)
+    :double_star if at_name_start => (following, State { ..following, skips_separator: true })
+    :star | :double_star => (following, none)
     :literal(_) | :any_char | :class(_) => (none, none)
-    :star => (following, none)
-    :fork(at) => (following, State { at })
-    :jump(at) => (State { at }, none)
   }
 }

@@ -51,7 +51,10 @@ fn start_alternative(edit segments: List<Segment>, edit group: Group) {
 fn read_segment(text: [Char], at: Size) -> (Segment, Size) {
   match text[at] {
     '?' => (:any_char, at + 1)
-    '*' => (:star, at + 1)
+    '*' => {
+      count = text[at..].find_where(char => char != '*') else (text.size - at)
+      (if count == 1 { :star } else { :double_star }, at + count)
+    }
     '[' => {
       (class, end) = read_class(text, at)
       (:class(class), end)

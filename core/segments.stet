@@ -16,6 +16,7 @@ pub type Segment =
   | any_char      // ?
   | class(Class)  // [a-z]
   | star          // *
+  | double_star   // **
   | fork(Size)    // Goes on either with the next segment, or with this one.
   | jump(Size)
 

@@ -1,22 +1,30 @@
 // The places in a pattern that a match may have reached.
 
-// `at` is the index of the next segment to match, or the number of segments if all have matched.
-pub data State { at: Size }
+pub data State {
+  // The index of the next segment to match, or the number of segments once all have matched.
+  at: Size,
+
+  // Two stars have just stood for no folders at all, so the separator that comes next in the
+  // pattern isn't in the path. Braces may come between the two, as in {src/**,lib}/a.
+  skips_separator: Bool = false,
+}
+
+fn State.slot(self) -> Int { 2 * @at + Int(@skips_separator) }
 
 // A set that takes constant time to add to and to clear. `indexes` says where each state would be
 // in `members`, and is only believed if the state is really there, so it never has to be reset.
 pub type StateSet { pub readonly members: List<State>, indexes: List<Size> }
 
 pub fn StateSet.new(segment_count: Size) -> StateSet {
-  StateSet { members: [], indexes: List.filled(segment_count + 1, Size(0)) }
+  StateSet { members: [], indexes: List.filled(2 * (segment_count + 1), Size(0)) }
 }
 
-pub fn StateSet.has(self, state: State) -> Bool { @members.get(@indexes[state.at]) == state }
+pub fn StateSet.has(self, state: State) -> Bool { @members.get(@indexes[state.slot()]) == state }
 
 // A new state goes at the end of `members`.
 pub fn StateSet.add(edit self, state: State) {
   if @has(state) { return }
-  @indexes[state.at] = @members.size
+  @indexes[state.slot()] = @members.size
   @members.push(state)
 }
 
