@@ -5,7 +5,7 @@ pub module
 import ./core/errors
 import ./core/matcher
 import ./core/parser
-import ./core/segments { Segment }
+import ./core/segments { Segment, separator }
 
 pub type ParseError = errors.ParseError
 pub type Problem = errors.Problem
@@ -20,3 +20,14 @@ pub fn parse(text: Str) -> Pattern fails ParseError {
 
 // Returns whether the whole path matches. It's compared as it's spelled, with `/` between names.
 pub fn Pattern.matches(self, path: Str) -> Bool { matcher.matches(@segments, path.char_list()) }
+
+// Returns true if nothing below the folder can match, so that a walker needn't enter it. The folder
+// itself may still match. Spell it as your paths begin, with or without a final slash.
+pub fn Pattern.can_skip(self, folder: Str) -> Bool {
+  // Walkers use both of these for the top, and may leave them out of the paths below it.
+  if folder == "" or folder == "." { return false }
+
+  var prefix = folder.char_list()
+  if prefix.last() != separator { prefix.push(separator) }
+  matcher.rules_out(@segments, prefix)
+}

@@ -195,3 +195,25 @@ test is_match {
   `{x/,y}**/a`, "ya"        => false
   `a{,/**}`, "a"            => true
 }
+
+fn skips(pattern: Str, folder: Str) -> Bool { parse(pattern).can_skip(folder) }
+
+test skips {
+  "src/**/*.c", "src"     => false
+  "src/**/*.c", "src/"    => false
+  "src/**/*.c", "src/a/b" => false
+  "src/**/*.c", "docs"    => true
+  "src/**/*.c", "sr"      => true
+  "src/**/*.c", "src2"    => true
+  "src/*.c", "src/a.c"    => true
+  "src/*.c", ""           => false
+  "src/*.c", "."          => false
+  "src/*.c", "/"          => true
+  "src", "src"            => true
+  "*/test/*", "a"         => false
+  "*/test/*", "a/lib"     => true
+  "/etc/*", "/"           => false
+  "./src/*", "./src"      => false
+  `{a/b,c}/*`, "a"        => false
+  `{a/b,c}/*`, "a/c"      => true
+}

@@ -7,6 +7,11 @@ pub fn matches(segments: [Segment], path: [Char]) -> Bool {
   states_after(segments, path).has(State { at: segments.size })
 }
 
+// Returns true only if no path that begins with `prefix` can match.
+pub fn rules_out(segments: [Segment], prefix: [Char]) -> Bool {
+  states_after(segments, prefix).members.is_empty()
+}
+
 // Returns the states that a match may be in once it has read all of `text`.
 fn states_after(segments: [Segment], text: [Char]) -> StateSet {
   var current = StateSet.new(segments.size), next = StateSet.new(segments.size)
