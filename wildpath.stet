@@ -31,3 +31,11 @@ pub fn Pattern.can_skip(self, folder: Str) -> Bool {
   if prefix.last() != separator { prefix.push(separator) }
   matcher.rules_out(@segments, prefix)
 }
+
+// Returns the folder where a search should start. It ends with a slash, so that adding a name to it
+// makes a path, or it's empty if the pattern has no fixed folder.
+pub fn Pattern.base(self) -> Text {
+  prefix = matcher.fixed_prefix(@segments)
+  end = prefix.find_last_where(char => char == separator) else return ""
+  Text.from_chars(prefix[..end + 1])
+}

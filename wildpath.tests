@@ -217,3 +217,24 @@ test skips {
   `{a/b,c}/*`, "a"        => false
   `{a/b,c}/*`, "a/c"      => true
 }
+
+fn base_of(pattern: Str) -> Text { parse(pattern).base() }
+
+test base_of {
+  `src/**/*.{png,svg}` => "src/"
+  "src/ui/icon*.png"   => "src/ui/"
+  "src/main.c"         => "src/"
+  "src/"               => "src/"
+  "src/?/a"            => "src/"
+  "src/[ab]/a"         => "src/"
+  "src*/a"             => ""
+  "main.c"             => ""
+  ""                   => ""
+  "/*"                 => "/"
+  "../é/*"             => "../é/"
+  `\[id\]/*`           => "[id]/"
+  `{src,lib}/*`        => ""
+  `{src/a/*,src/b/*}`  => "src/"
+  `{/etc/*,/var/*}`    => "/"
+  `a{,/b/*}`           => ""
+}

@@ -12,11 +12,48 @@ pub fn rules_out(segments: [Segment], prefix: [Char]) -> Bool {
   states_after(segments, prefix).members.is_empty()
 }
 
+// Returns the characters that every matching path begins with, up to the first wildcard or the
+// first place where alternatives differ.
+pub fn fixed_prefix(segments: [Segment]) -> List<Char> {
+  var current = first_states(segments), next = StateSet.new(segments.size), prefix = List<Char>()
+
+  // Each of the characters comes from a segment of its own.
+  for _ in 0..segments.size {
+    char = required_char(segments, current.members) else break
+    prefix.push(char)
+    advance(segments, current, char, edit next)
+    swap(edit current, edit next)
+  }
+
+  prefix
+}
+
+// Returns the character that has to come next, if the states leave no choice.
+fn required_char(segments: [Segment], states: [State]) -> Char? {
+  var required: Char? = none
+  for state in states {
+    if state.skips_separator { continue }
+    match try segments.get(state.at) {
+      :literal(char) if required is none or required == char => required = char
+      :literal(_) | :any_char | :class(_) | :star | :double_star => return none
+      :fork(_) | :jump(_) => {}
+    }
+  }
+
+  required
+}
+
+// Returns the states that a match may be in before it has read anything.
+fn first_states(segments: [Segment]) -> StateSet {
+  var states = StateSet.new(segments.size)
+  states.add(State { at: 0 })
+  add_free_moves(segments, edit states, at_name_start: true)
+  states
+}
+
 // Returns the states that a match may be in once it has read all of `text`.
 fn states_after(segments: [Segment], text: [Char]) -> StateSet {
-  var current = StateSet.new(segments.size), next = StateSet.new(segments.size)
-  current.add(State { at: 0 })
-  add_free_moves(segments, edit current, at_name_start: true)
+  var current = first_states(segments), next = StateSet.new(segments.size)
   for char in text {
     advance(segments, current, char, edit next)
     swap(edit current, edit next)
