@@ -2,6 +2,7 @@
 
 pub module
 
+import ./core/characters
 import ./core/errors
 import ./core/matcher
 import ./core/parser
@@ -39,3 +40,7 @@ pub fn Pattern.base(self) -> Text {
   end = prefix.find_last_where(char => char == separator) else return ""
   Text.from_chars(prefix[..end + 1])
 }
+
+// Returns a pattern that matches only this name or path. It can also be a part of a larger pattern,
+// even as an alternative in braces.
+pub fn escape(name: Str) -> Text { Text.from_chars(characters.escape(name.char_list())) }

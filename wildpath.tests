@@ -238,3 +238,21 @@ test base_of {
   `{/etc/*,/var/*}`    => "/"
   `a{,/b/*}`           => ""
 }
+
+test escape {
+  "src/é.c"  => "src/é.c"
+  "[id]/**?" => `\[id\]/\*\*\?`
+  `{a,b}\`   => `\{a\,b\}\\`
+}
+
+test "an escaped name matches itself, and no other" (name: Text, other: Text) {
+  pattern = parse(escape(name))
+  expect pattern.matches(name)
+  expect pattern.matches(other) == (other == name)
+}
+
+test "escaped names can be alternatives" (first: Text, second: Text, other: Text) {
+  pattern = parse("\{{escape(first)},{escape(second)}}")
+  expect pattern.matches(first) and pattern.matches(second)
+  expect pattern.matches(other) == (other == first or other == second)
+}

@@ -1,5 +1,5 @@
-// Reads the parts of a pattern that stand for one character. Each function takes the position
-// where its part starts, and also returns the position after it.
+// Reads and escapes the parts of a pattern that stand for one character. Each reader takes the
+// position where its part starts, and also returns the position after it.
 import ./errors { ParseError }
 import ./named_classes { NamedClass }
 import ./segments { Class, Range }
@@ -57,3 +57,16 @@ fn read_class_name(text: [Char], start: Size) -> (Text, Size)? {
   [':', ']', ..] = rest[size..] else return none
   (Text.from_chars(rest[..size]), start + size + 4)
 }
+
+// Puts a backslash before each character that could otherwise have a special meaning.
+pub fn escape(name: [Char]) -> List<Char> {
+  var escaped = List<Char>()
+  for char in name {
+    if is_special(char) { escaped.push('\\') }
+    escaped.push(char)
+  }
+
+  escaped
+}
+
+fn is_special(char: Char) -> Bool { char is '\\' | '*' | '?' | '[' | ']' | '{' | '}' | ',' }
