@@ -32,7 +32,6 @@ pub fn fixed_prefix(segments: [Segment]) -> List<Char> {
 fn required_char(segments: [Segment], states: [State]) -> Char? {
   var required: Char? = none
   for state in states {
-    if state.skips_separator { continue }
     match try segments.get(state.at) {
       :literal(char) if required is none or required == char => required = char
       :literal(_) | :any_char | :class(_) | :star | :double_star => return none
