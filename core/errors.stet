@@ -1,6 +1,6 @@
 // The mistakes that a pattern can have.
 
-pub table Problem   | message: Str {
+pub table Problem   | message: Literal {
   unclosed_bracket  | "unclosed ["
   unclosed_brace    | "unclosed \{"
   backward_range    | "backward character range"
@@ -12,5 +12,5 @@ pub table Problem   | message: Str {
 pub data ParseError { problem: Problem, position: Size }
 
 pub ParseError is Shown {
-  fn text(self) -> Text { "{@problem.message} at position {@position}" }
+  fn text(self) -> LogLine { "{@problem.message} at position {@position}" }
 }
