@@ -1,0 +1,50 @@
+// Runs large and hostile inputs through a built program, and prints how long each one took. Any of
+// them would take hours if braces were expanded, or if matching or parsing backtracked.
+import wildpath
+
+data WrongAnswer { name: Text }
+
+fn check(name: Str, is_right: fn() -> Bool fails wildpath.ParseError) {
+  start = Clock.monotonic()
+  if not is_right() { fail WrongAnswer { name } }
+  Console.print("{name}: {Clock.monotonic() - start}")
+}
+
+fn main() {
+  paths: List<Text> = List.filled_by(100_000, n => {
+    "src/components/group{n % 100}/widgets/icon_{n}.{["png", "svg", "ts", "css"][n % 4]}"
+  })
+
+  check("100,000 ordinary paths", () => {
+    pattern = wildpath.parse(`src/**/*.{png,svg}`)
+    paths.count(path => pattern.matches(path)) == 50_000
+  })
+
+  check("10,000 alternatives against 1,000 paths", () => {
+    names = paths[..10_000].map(path => wildpath.escape(path))
+    pattern = wildpath.parse("\{{names.join(",")}}")
+    pattern.base() == "src/components/"
+      and paths[9_900..10_900].count(path => pattern.matches(path)) == 100
+  })
+
+  check("2^2000 combinations against 4,096 characters", () => {
+    pattern = wildpath.parse(`{*a,**/}`.repeat(2000) + "b")
+    path = "a".repeat(4096)
+    not pattern.matches(path) and pattern.matches(path + "b") and not pattern.can_skip(path)
+  })
+
+  check("a million nested braces", () => {
+    pattern = wildpath.parse(`{`.repeat(1_000_000) + "a/b" + "}".repeat(1_000_000))
+    pattern.matches("a/b") and pattern.base() == "a/" and pattern.can_skip("b")
+  })
+
+  check("a class with a million unfinished names", () => {
+    wildpath.parse("[" + "[:a".repeat(1_000_000) + "]").matches(":")
+  })
+
+  check("an escaped name of a million characters", () => {
+    name = `[*]/{?,\}é`.repeat(100_000)
+    pattern = wildpath.parse(wildpath.escape(name))
+    pattern.matches(name) and pattern.base().size == name.size - `{?,\}é`.size
+  })
+}
