@@ -6,13 +6,14 @@ import ./core/characters
 import ./core/errors
 import ./core/matcher
 import ./core/parser
-import ./core/segments { Segment, separator }
+import ./core/segments { Segment, leads_forward, separator }
 
 pub type ParseError = errors.ParseError
 pub type Problem = errors.Problem
 
 // A parsed pattern, which can be used on any number of paths.
 pub type Pattern { segments: List<Segment> }
+  claim leads_forward(@segments)
 
 // Fails at the first mistake that it finds in the pattern.
 pub fn parse(text: Str) -> Pattern fails ParseError {

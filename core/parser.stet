@@ -1,7 +1,7 @@
 // Turns a pattern's text into segments.
 import ./characters { read_char, read_class }
 import ./errors { ParseError }
-import ./segments { Segment }
+import ./segments { Segment, leads_forward }
 
 // A pair of braces that hasn't been closed yet. Its forks and jumps are filled in as their targets
 // become known, and until then they lead to the next segment.
@@ -11,9 +11,18 @@ type Group {
   exits: List<Size> = [],  // The indexes of the jumps that end its earlier alternatives.
 }
 
+spec fn Group.is_within(self, segment_count: Int) -> Bool {
+  @fork < segment_count and every exit in @exits { exit < segment_count }
+}
+
 pub fn parse(text: [Char]) -> List<Segment> fails ParseError {
+  claim if succeeds { leads_forward(result) }
+
   var segments = List<Segment>(), groups = List<Group>(), at: Size = 0
   while at < text.size {
+    invariant leads_forward(segments)
+    invariant every group in groups { group.is_within(segments.size) }
+
     if text[at] == '{' {
       groups.push(Group { position: at, fork: segments.size })
       segments.push(:fork(segments.size + 1))

@@ -23,3 +23,10 @@ pub type Segment =
 pub fn Class.has(self, char: Char) -> Bool {
   @ranges.any(range => range.first <= char <= range.last) != @is_negated
 }
+
+// Whether every fork and jump leads to a later segment, or to the end.
+pub spec fn leads_forward(segments: [Segment]) -> Bool {
+  every at, segment in segments {
+    if segment is :fork(target) | :jump(target) { at < target <= segments.size }
+  }
+}

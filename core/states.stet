@@ -14,15 +14,31 @@ fn State.slot(self) -> Int { 2 * @at + Int(@skips_separator) }
 // A set that takes constant time to add to and to clear. `indexes` says where each state would be
 // in `members`, and is only believed if the state is really there, so it never has to be reset.
 pub type StateSet { pub readonly members: List<State>, indexes: List<Size> }
+  claim every index, state in @members {
+    state.slot() < @indexes.size and @indexes[state.slot()] == index
+  }
+
+// Whether the set has room for the states of a pattern with this many segments, and for no others.
+pub spec fn StateSet.is_for(self, segment_count: Int) -> Bool {
+  @indexes.size == 2 * (segment_count + 1)
+}
 
 pub fn StateSet.new(segment_count: Size) -> StateSet {
+  claim result.is_for(segment_count) and result.members.is_empty()
+
   StateSet { members: [], indexes: List.filled(2 * (segment_count + 1), Size(0)) }
 }
 
-pub fn StateSet.has(self, state: State) -> Bool { @members.get(@indexes[state.slot()]) == state }
+pub fn StateSet.has(self, state: State) -> Bool {
+  claim result == @members.has(state)
+
+  @members.get(@indexes[state.slot()]) == state
+}
 
 // A new state goes at the end of `members`.
 pub fn StateSet.add(edit self, state: State) {
+  claim @members == if (old @members).has(state) { old @members } else { old @members + [state] }
+
   if @has(state) { return }
   @indexes[state.slot()] = @members.size
   @members.push(state)
