@@ -1,25 +1,57 @@
 // Matches a path by following every way through the segments at once, one character at a time.
 // It never backtracks, and visits each state at most once for each character.
-import ./segments { Segment, separator }
+part proofs/matcher
+
+import ./meaning { fits, is_match, starts_name }
+import ./segments { Segment, leads_forward, separator }
 import ./states { State, StateSet }
 
 pub fn matches(segments: [Segment], path: [Char]) -> Bool {
-  states_after(segments, path).has(State { at: segments.size })
+  proved require leads_forward(segments)
+  claim result == is_match(segments, path)
+
+  states = states_after(segments, path)
+  proof closed_set_fits_directly(segments, states.members, path, path.size)
+  states.has(State { at: segments.size })
 }
 
 // Returns true only if no path that begins with `prefix` can match.
 pub fn rules_out(segments: [Segment], prefix: [Char]) -> Bool {
+  proved require leads_forward(segments)
+  claim every path: List<Char> {
+    if result and prefix.is_prefix_of(path) { not is_match(segments, path) }
+  }
+
   states_after(segments, prefix).members.is_empty()
 }
 
 // Returns the characters that every matching path begins with, up to the first wildcard or the
 // first place where alternatives differ.
 pub fn fixed_prefix(segments: [Segment]) -> List<Char> {
+  proved require leads_forward(segments)
+  claim every path: List<Char> {
+    if is_match(segments, path) { result.is_prefix_of(path) }
+  }
+
   var current = first_states(segments), next = StateSet.new(segments.size), prefix = List<Char>()
 
   // Each of the characters comes from a segment of its own.
   for _ in 0..segments.size {
+    invariant belongs(segments, current) and next.is_for(segments.size)
+    invariant is_closed(segments, current.members, starts_name(prefix, prefix.size))
+    invariant every path: List<Char> {
+      if is_match(segments, path) {
+        prefix.is_prefix_of(path) and any_fits(segments, current.members, path, prefix.size)
+      }
+    }
+
     char = required_char(segments, current.members) else break
+    prove every path: List<Char> {
+      if is_match(segments, path) { prefix.size < path.size and path[prefix.size] == char }
+    } by {
+      closed_set_fits_directly(segments, current.members, path, prefix.size)
+    }
+
     prefix.push(char)
     advance(segments, current, char, edit next)
     swap(edit current, edit next)
@@ -30,8 +62,18 @@ pub fn fixed_prefix(segments: [Segment]) -> List<Char> {
 
 // Returns the character that has to come next, if the states leave no choice.
 fn required_char(segments: [Segment], states: [State]) -> Char? {
+  claim if result is some(char) {
+    every state in states { reads_only(segments, state, char) }
+  }
+
   var required: Char? = none
-  for state in states {
+  for index, state in states {
+    invariant every char: Char {
+      if required is none or required == char {
+        every done in states[..index] { reads_only(segments, done, char) }
+      }
+    }
+
     match try segments.get(state.at) {
       :literal(char) if required is none or required == char => required = char
       :literal(_) | :any_char | :class(_) | :star | :double_star => return none
@@ -44,6 +86,12 @@ fn required_char(segments: [Segment], states: [State]) -> Char? {
 
 // Returns the states that a match may be in before it has read anything.
 fn first_states(segments: [Segment]) -> StateSet {
+  proved require leads_forward(segments)
+  claim belongs(segments, result) and is_closed(segments, result.members, true)
+  claim every path: List<Char> {
+    any_fits(segments, result.members, path, 0) == is_match(segments, path)
+  }
+
   var states = StateSet.new(segments.size)
   states.add(State { at: 0 })
   add_free_moves(segments, edit states, at_name_start: true)
@@ -52,8 +100,25 @@ fn first_states(segments: [Segment]) -> StateSet {
 
 // Returns the states that a match may be in once it has read all of `text`.
 fn states_after(segments: [Segment], text: [Char]) -> StateSet {
+  proved require leads_forward(segments)
+  claim belongs(segments, result)
+    and is_closed(segments, result.members, starts_name(text, text.size))
+  claim every path: List<Char> {
+    if text.is_prefix_of(path) {
+      any_fits(segments, result.members, path, text.size) == is_match(segments, path)
+    }
+  }
+
   var current = first_states(segments), next = StateSet.new(segments.size)
-  for char in text {
+  for position, char in text {
+    invariant belongs(segments, current) and next.is_for(segments.size)
+    invariant is_closed(segments, current.members, starts_name(text, position))
+    invariant every path: List<Char> {
+      if text.is_prefix_of(path) {
+        any_fits(segments, current.members, path, position) == is_match(segments, path)
+      }
+    }
+
     advance(segments, current, char, edit next)
     swap(edit current, edit next)
     if current.members.is_empty() { break }
@@ -64,10 +129,25 @@ fn states_after(segments: [Segment], text: [Char]) -> StateSet {
 
 // Fills `next` with the states that `current` leads to by reading one character.
 fn advance(segments: [Segment], current: StateSet, char: Char, edit next: StateSet) {
+  proved require leads_forward(segments), belongs(segments, current), next.is_for(segments.size)
+  claim belongs(segments, next) and is_closed(segments, next.members, char == separator)
+  claim is_one_char_on(segments, current.members, char, next.members)
+
   next.clear()
-  for state in current.members {
+  for index, state in current.members {
+    invariant belongs(segments, next)
+    invariant every done in current.members[..index] {
+      if state_after(segments, done, char) is some(target) { next.members.has(target) }
+    }
+
+    invariant every target in next.members {
+      any source in current.members { state_after(segments, source, char) == target }
+    }
+
     if state_after(segments, state, char) is some(target) { next.add(target) }
   }
+
+  proof reading_keeps_matches(segments, current.members, char, next.members)
 
   add_free_moves(segments, edit next, at_name_start: char == separator)
 }
@@ -88,11 +168,24 @@ fn state_after(segments: [Segment], state: State, char: Char) -> State? {
 
 // Adds every state that can be reached without reading a character.
 fn add_free_moves(segments: [Segment], edit states: StateSet, at_name_start: Bool) {
+  proved require leads_forward(segments), belongs(segments, states)
+  claim belongs(segments, states) and is_closed(segments, states.members, at_name_start)
+  claim same_matches(segments, old states.members, states.members, at_name_start)
+
   var visited: Size = 0
   while visited < states.members.size {
+    invariant belongs(segments, states) and visited <= states.members.size
+    invariant every index in 0..visited {
+      has_moves_of(segments, states.members, states.members[index], at_name_start)
+    }
+
+    invariant same_matches(segments, old states.members, states.members, at_name_start)
+
+    spec before = states.members
     (first, second) = free_moves(segments, states.members[visited], at_name_start)
     if first is some(target) { states.add(target) }
     if second is some(target) { states.add(target) }
+    proof moves_keep_matches(segments, before, before[visited], states.members, at_name_start)
     visited += 1
   }
 }

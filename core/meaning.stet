@@ -1,0 +1,40 @@
+// What it means for a path to match. This is never compiled. It tries each choice in turn, with no
+// thought for speed, and the matcher is proved to give the same answers.
+import ./segments { Segment }
+
+pub spec fn is_match(segments: [Segment], path: [Char]) -> Bool {
+  fits(segments, 0, false, path, 0)
+}
+
+// Whether the segments from `at` on match the path from `position` on. If `skips` is set, two stars
+// have just stood for no folders, and the next thing in the pattern has to be their separator.
+pub spec fn fits(segments: [Segment], at: Int, skips: Bool, path: [Char], position: Int) -> Bool {
+  decreases (path.size - position, segments.size - at)
+
+  if not (0 <= at <= segments.size and 0 <= position <= path.size) { return false }
+  if at == segments.size { return position == path.size and not skips }
+
+  has_char = position < path.size
+  is_in_name = has_char and path[position] != '/'
+  match segments[at] {
+    :jump(target) => at < target <= segments.size and fits(segments, target, skips, path, position)
+    :fork(target) => fits(segments, at + 1, skips, path, position)
+      or (at < target <= segments.size and fits(segments, target, skips, path, position))
+    :literal('/') if skips => fits(segments, at + 1, false, path, position)
+    _ if skips => false
+    :literal(char) =>
+      has_char and path[position] == char and fits(segments, at + 1, false, path, position + 1)
+    :any_char => is_in_name and fits(segments, at + 1, false, path, position + 1)
+    :class(class) =>
+      is_in_name and class.has(path[position]) and fits(segments, at + 1, false, path, position + 1)
+    :star => fits(segments, at + 1, false, path, position)
+      or (is_in_name and fits(segments, at, false, path, position + 1))
+    :double_star => fits(segments, at + 1, false, path, position)
+      or (has_char and fits(segments, at, false, path, position + 1))
+      or (starts_name(path, position) and fits(segments, at + 1, true, path, position))
+  }
+}
+
+pub spec fn starts_name(path: [Char], position: Int) -> Bool {
+  position == 0 or (0 < position <= path.size and path[position - 1] == '/')
+}
