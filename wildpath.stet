@@ -5,8 +5,10 @@ pub module
 import ./core/characters
 import ./core/errors
 import ./core/matcher
+import ./core/meaning
 import ./core/parser
 import ./core/segments { Segment, leads_forward, separator }
+import ./core/text_lemmas
 
 pub type ParseError = errors.ParseError
 pub type Problem = errors.Problem
@@ -21,27 +23,57 @@ pub fn parse(text: Str) -> Pattern fails ParseError {
 }
 
 // Returns whether the whole path matches. It's compared as it's spelled, with `/` between names.
-pub fn Pattern.matches(self, path: Str) -> Bool { matcher.matches(@segments, path.char_list()) }
+pub fn Pattern.matches(self, path: Str) -> Bool {
+  claim result == meaning.is_match(@segments, path.char_list())
+
+  matcher.matches(@segments, path.char_list())
+}
 
 // Returns true if nothing below the folder can match, so that a walker needn't enter it. The folder
 // itself may still match. Spell it as your paths begin, with or without a final slash.
 pub fn Pattern.can_skip(self, folder: Str) -> Bool {
+  claim every path: Text {
+    if result and is_below(path, folder) { not @matches(path) }
+  }
+
   // Walkers use both of these for the top, and may leave them out of the paths below it.
   if folder == "" or folder == "." { return false }
 
-  var prefix = folder.char_list()
-  if prefix.last() != separator { prefix.push(separator) }
-  matcher.rules_out(@segments, prefix)
+  prefix = if folder.ends_with("/") { "{folder}" } else { "{folder}/" }
+  prove every path: Text {
+    if is_below(path, folder) { prefix.char_list().is_prefix_of(path.char_list()) }
+  } by {
+    text_lemmas.same_prefix(path, prefix)
+  }
+
+  matcher.rules_out(@segments, prefix.char_list())
 }
 
 // Returns the folder where a search should start. It ends with a slash, so that adding a name to it
 // makes a path, or it's empty if the pattern has no fixed folder.
 pub fn Pattern.base(self) -> Text {
+  claim every path: Text {
+    if @matches(path) { path.starts_with(result) }
+  }
+
   prefix = matcher.fixed_prefix(@segments)
   end = prefix.find_last_where(char => char == separator) else return ""
-  Text.from_chars(prefix[..end + 1])
+  folder = Text.from_chars(prefix[..end + 1])
+  proof text_lemmas.same_code_points(folder, prefix[..end + 1])
+  prove every path: Text {
+    if @matches(path) { path.starts_with(folder) }
+  } by {
+    text_lemmas.same_prefix(path, folder)
+  }
+
+  folder
 }
 
 // Returns a pattern that matches only this name or path. It can also be a part of a larger pattern,
 // even as an alternative in braces.
 pub fn escape(name: Str) -> Text { Text.from_chars(characters.escape(name.char_list())) }
+
+// Whether a path is spelled as the folder, a slash, and anything else.
+pub spec fn is_below(path: Str, folder: Str) -> Bool {
+  path.bytes.starts_with(if folder.ends_with("/") { folder.bytes } else { folder.bytes + ['/'] })
+}
