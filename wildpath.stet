@@ -71,7 +71,15 @@ pub fn Pattern.base(self) -> Text {
 
 // Returns a pattern that matches only this name or path. It can also be a part of a larger pattern,
 // even as an alternative in braces.
-pub fn escape(name: Str) -> Text { Text.from_chars(characters.escape(name.char_list())) }
+pub fn escape(name: Str) -> Text {
+  claim characters.only_literals(result.char_list())
+    == name.char_list().map(char => Segment.literal(char))
+
+  chars = characters.escape(name.char_list())
+  escaped = Text.from_chars(chars)
+  proof text_lemmas.same_code_points(escaped, chars)
+  escaped
+}
 
 // Whether a path is spelled as the folder, a slash, and anything else.
 pub spec fn is_below(path: Str, folder: Str) -> Bool {

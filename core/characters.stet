@@ -2,7 +2,7 @@
 // position where its part starts, and also returns the position after it.
 import ./errors { ParseError }
 import ./named_classes { NamedClass }
-import ./segments { Class, Range }
+import ./segments { Class, Range, Segment }
 
 // Reads a character, which may be escaped.
 pub fn read_char(text: [Char], at: Size) -> (Char, Size) fails ParseError {
@@ -60,8 +60,13 @@ fn read_class_name(text: [Char], start: Size) -> (Text, Size)? {
 
 // Puts a backslash before each character that could otherwise have a special meaning.
 pub fn escape(name: [Char]) -> List<Char> {
+  claim only_literals(result) == name.map(char => Segment.literal(char))
+
   var escaped = List<Char>()
-  for char in name {
+  for index, char in name {
+    invariant only_literals(escaped) == name[..index].map(done => Segment.literal(done))
+
+    proof literals_join(escaped, if is_special(char) { ['\\', char] } else { [char] })
     if is_special(char) { escaped.push('\\') }
     escaped.push(char)
   }
@@ -70,3 +75,23 @@ pub fn escape(name: [Char]) -> List<Char> {
 }
 
 fn is_special(char: Char) -> Bool { char is '\\' | '*' | '?' | '[' | ']' | '{' | '}' | ',' }
+
+// The segments of a pattern that has no wildcards, classes or braces, or none for any other.
+pub spec fn only_literals(text: [Char]) -> List<Segment>? {
+  if text.is_empty() { return [] }
+  if text[0] is '*' | '?' | '[' | '{' or text == ['\\'] { return none }
+  size = if text[0] == '\\' { 2 } else { 1 }
+  [Segment.literal(text[size - 1])] + try only_literals(text[size..])
+}
+
+proof fn literals_join(first: [Char], second: [Char]) {
+  claim if only_literals(first) is some(start) and only_literals(second) is some(rest) {
+    only_literals(first + second) == start + rest
+  }
+
+  if first.size > 0 and first != ['\\'] {
+    size = if first[0] == '\\' { 2 } else { 1 }
+    prove (first + second)[size..] == first[size..] + second
+    literals_join(first[size..], second)
+  }
+}

@@ -38,3 +38,13 @@ pub spec fn fits(segments: [Segment], at: Int, skips: Bool, path: [Char], positi
 pub spec fn starts_name(path: [Char], position: Int) -> Bool {
   position == 0 or (0 < position <= path.size and path[position - 1] == '/')
 }
+
+pub proof fn literals_match_only_themselves(name: [Char], path: [Char], at: Int) {
+  require 0 <= at <= name.size, at <= path.size
+  decreases name.size - at
+
+  claim fits(name.map(char => Segment.literal(char)), at, false, path, at)
+    == (path[at..] == name[at..])
+
+  if at < name.size and at < path.size { literals_match_only_themselves(name, path, at + 1) }
+}

@@ -1,5 +1,5 @@
 // Turns a pattern's text into segments.
-import ./characters { read_char, read_class }
+import ./characters { only_literals, read_char, read_class }
 import ./errors { ParseError }
 import ./segments { Segment, leads_forward }
 
@@ -17,11 +17,16 @@ spec fn Group.is_within(self, segment_count: Int) -> Bool {
 
 pub fn parse(text: [Char]) -> List<Segment> fails ParseError {
   claim if succeeds { leads_forward(result) }
+  claim if only_literals(text) is some(literals) { succeeds and result == literals }
 
   var segments = List<Segment>(), groups = List<Group>(), at: Size = 0
   while at < text.size {
     invariant leads_forward(segments)
     invariant every group in groups { group.is_within(segments.size) }
+    invariant at <= text.size
+    invariant if only_literals(text) is some(literals) {
+      groups.is_empty() and only_literals(text[at..]) is some(rest) and segments + rest == literals
+    }
 
     if text[at] == '{' {
       groups.push(Group { position: at, fork: segments.size })
