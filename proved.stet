@@ -1,5 +1,6 @@
 // Laws about several calls. This file is only here for its proofs.
 import ./core/meaning
+import ./core/parser
 import ./core/text_lemmas
 import ./wildpath
 
@@ -10,4 +11,14 @@ pub fn match_escaped(name: Str, path: Str) -> Bool {
   proof meaning.literals_match_only_themselves(name.char_list(), path.char_list(), 0)
   proof text_lemmas.same_chars(path, name)
   wildpath.parse(wildpath.escape(name)).matches(path)
+}
+
+// Without two stars side by side, nothing in a pattern can stand for a separator but a separator.
+// So a path that matches is never deeper than the pattern is written.
+pub fn match_without_two_stars(pattern: Str, path: Str) -> Bool {
+  claim if succeeds and result and not parser.has_two_stars(pattern.char_list()) {
+    path.char_list().count_of('/') <= pattern.char_list().count_of('/')
+  }
+
+  wildpath.parse(pattern).matches(path)
 }

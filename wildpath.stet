@@ -25,6 +25,11 @@ pub fn parse(text: Str) -> Pattern fails ParseError {
 // Returns whether the whole path matches. It's compared as it's spelled, with `/` between names.
 pub fn Pattern.matches(self, path: Str) -> Bool {
   claim result == meaning.is_match(@segments, path.char_list())
+  claim if result and not @segments.has(:double_star) {
+    path.char_list().count_of('/') <= @segments.count_of(:literal('/'))
+  } by {
+    meaning.separators_come_from_literals(@segments, 0, path.char_list(), 0)
+  }
 
   matcher.matches(@segments, path.char_list())
 }

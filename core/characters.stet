@@ -13,6 +13,8 @@ pub fn read_char(text: [Char], at: Size) -> (Char, Size) fails ParseError {
 
 // Reads a class such as [a-z_], from its opening bracket.
 pub fn read_class(text: [Char], start: Size) -> (Class, Size) fails ParseError {
+  claim if succeeds { start < result.1 <= text.size }
+
   is_negated = text.get(start + 1) is some('!' | '^')
   var ranges = List<Range>(), at: Size = start + if is_negated { 2 } else { 1 }
   while at < text.size {

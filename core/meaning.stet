@@ -48,3 +48,30 @@ pub proof fn literals_match_only_themselves(name: [Char], path: [Char], at: Int)
 
   if at < name.size and at < path.size { literals_match_only_themselves(name, path, at + 1) }
 }
+
+pub proof fn separators_come_from_literals(
+  segments: [Segment],
+  at: Int,
+  path: [Char],
+  position: Int,
+) {
+  require not segments.has(:double_star), fits(segments, at, false, path, position)
+  require 0 <= at <= segments.size, 0 <= position <= path.size
+  decreases (path.size - position, segments.size - at)
+
+  claim path[position..].count_of('/') <= segments[at..].count_of(:literal('/'))
+
+  if at == segments.size { return }
+  if fits(segments, at + 1, false, path, position) {
+    separators_come_from_literals(segments, at + 1, path, position)
+  } else if segments[at] is :fork(target) | :jump(target) {
+    separators_come_from_literals(segments, target, path, position)
+  } else {
+    separators_come_from_literals(
+      segments,
+      if segments[at] is :star { at } else { at + 1 },
+      path,
+      position + 1,
+    )
+  }
+}

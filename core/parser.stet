@@ -15,15 +15,28 @@ spec fn Group.is_within(self, segment_count: Int) -> Bool {
   @fork < segment_count and every exit in @exits { exit < segment_count }
 }
 
+// The segments have no more separators than the text, and a double star only if the text has one.
+pub spec fn adds_no_crossings(segments: [Segment], text: [Char]) -> Bool {
+  segments.count_of(:literal('/')) <= text.count_of('/')
+    and (if segments.has(:double_star) { has_two_stars(text) })
+}
+
+pub spec fn has_two_stars(text: [Char]) -> Bool {
+  any at in 1..text.size { text[at - 1] == '*' and text[at] == '*' }
+}
+
 pub fn parse(text: [Char]) -> List<Segment> fails ParseError {
   claim if succeeds { leads_forward(result) }
   claim if only_literals(text) is some(literals) { succeeds and result == literals }
+  claim if succeeds { adds_no_crossings(result, text) }
 
   var segments = List<Segment>(), groups = List<Group>(), at: Size = 0
   while at < text.size {
     invariant leads_forward(segments)
     invariant every group in groups { group.is_within(segments.size) }
     invariant at <= text.size
+    invariant segments.count_of(:literal('/')) <= text[..at].count_of('/')
+    invariant if segments.has(:double_star) { has_two_stars(text) }
     invariant if only_literals(text) is some(literals) {
       groups.is_empty() and only_literals(text[at..]) is some(rest) and segments + rest == literals
     }
@@ -63,6 +76,12 @@ fn start_alternative(edit segments: List<Segment>, edit group: Group) {
 
 // Returns the segment that starts at `at`, and the position after it.
 fn read_segment(text: [Char], at: Size) -> (Segment, Size) {
+  claim if succeeds { at < result.1 <= text.size }
+  claim if succeeds and result.0 is :literal(char) { text[result.1 - 1] == char }
+  claim if succeeds and result.0 is :double_star {
+    result.1 >= at + 2 and text[at] == '*' and text[at + 1] == '*'
+  }
+
   match text[at] {
     '?' => (:any_char, at + 1)
     '*' => {
