@@ -2,6 +2,9 @@
 
 pub module
 
+// Patterns and paths come from outside, so none of them may crash the caller.
+must not panic
+
 import ./core/characters
 import ./core/errors
 import ./core/matcher

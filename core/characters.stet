@@ -6,6 +6,8 @@ import ./segments { Class, Range, Segment }
 
 // Reads a character, which may be escaped.
 pub fn read_char(text: [Char], at: Size) -> (Char, Size) fails ParseError {
+  require at < text.size
+
   if text[at] != '\\' { return (text[at], at + 1) }
   escaped = text.get(at + 1) else fail ParseError { problem: :unfinished_escape, position: at }
   (escaped, at + 2)
@@ -13,6 +15,7 @@ pub fn read_char(text: [Char], at: Size) -> (Char, Size) fails ParseError {
 
 // Reads a class such as [a-z_], from its opening bracket.
 pub fn read_class(text: [Char], start: Size) -> (Class, Size) fails ParseError {
+  require start < text.size
   claim if succeeds { start < result.1 <= text.size }
 
   is_negated = text.get(start + 1) is some('!' | '^')
@@ -25,7 +28,7 @@ pub fn read_class(text: [Char], start: Size) -> (Class, Size) fails ParseError {
       named = NamedClass.from_name(name)
         else fail ParseError { problem: :unknown_class, position: at }
 
-      ranges.append(named.ranges())
+      ranges.extend(named.ranges)
       at = end
     } else {
       (range, end) = read_range(text, at)
@@ -39,6 +42,8 @@ pub fn read_class(text: [Char], start: Size) -> (Class, Size) fails ParseError {
 
 // Reads a range such as a-z, or a single character. A dash that ends the class is just a dash.
 fn read_range(text: [Char], start: Size) -> (Range, Size) {
+  require start < text.size
+
   (first, dash) = read_char(text, start)
   is_range = dash + 1 < text.size and text[dash] == '-' and text[dash + 1] != ']'
   if not is_range { return (Range { first, last: first }, dash) }
@@ -53,6 +58,8 @@ fn read_range(text: [Char], start: Size) -> (Range, Size) {
 
 // Reads a name such as [:digit:], if there's one here.
 fn read_class_name(text: [Char], start: Size) -> (Text, Size)? {
+  require start < text.size
+
   ['[', ':', ..] = text[start..] else return none
   rest = text[start + 2..]
   size = try rest.find_where(char => char is not ('a'..='z' | 'A'..='Z'))

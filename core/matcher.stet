@@ -155,8 +155,9 @@ fn advance(segments: [Segment], current: StateSet, char: Char, edit next: StateS
 // Returns where reading `char` leads, or none if this state can't read it.
 fn state_after(segments: [Segment], state: State, char: Char) -> State? {
   if state.skips_separator { return none }
+  segment = try segments.get(state.at)
   following = State { at: state.at + 1 }
-  match try segments.get(state.at) {
+  match segment {
     :literal(expected) => if char == expected { following } else { none }
     :any_char => if char != separator { following } else { none }
     :class(class) => if char != separator and class.has(char) { following } else { none }

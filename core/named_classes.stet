@@ -1,22 +1,23 @@
 // POSIX's named classes, as in [[:digit:]]. They hold only ASCII, whatever the locale.
 import ./segments { Range }
 
-// `ends` has the first and the last character of each range.
-pub table NamedClass | ends: Str {
-  alnum              | "09AZaz"
-  alpha              | "AZaz"
-  blank              | "\t\t  "
-  cntrl              | "\u{0}\u{1f}\u{7f}\u{7f}"
-  digit              | "09"
-  graph              | "!~"
-  lower              | "az"
-  print              | " ~"
-  punct              | "!/:@[`\{~"
-  space              | "\t\r  "
-  upper              | "AZ"
-  xdigit             | "09AFaf"
+pub table NamedClass | ranges: [Range] {
+  alnum              | [span('0', '9'), span('A', 'Z'), span('a', 'z')]
+  alpha              | [span('A', 'Z'), span('a', 'z')]
+  blank              | [span('\t', '\t'), span(' ', ' ')]
+  cntrl              | [span('\u{0}', '\u{1f}'), span('\u{7f}', '\u{7f}')]
+  digit              | [span('0', '9')]
+  graph              | [span('!', '~')]
+  lower              | [span('a', 'z')]
+  print              | [span(' ', '~')]
+  punct              | [span('!', '/'), span(':', '@'), span('[', '`'), span('{', '~')]
+  space              | [span('\t', '\r'), span(' ', ' ')]
+  upper              | [span('A', 'Z')]
+  xdigit             | [span('0', '9'), span('A', 'F'), span('a', 'f')]
 }
 
-pub fn NamedClass.ranges(self) -> List<Range> {
-  @ends.char_list().chunks(2).map(pair => Range { first: pair[0], last: pair[1] })
+fn span(first: Char, last: Char) -> Range {
+  require first <= last
+
+  Range { first, last }
 }

@@ -67,6 +67,8 @@ pub fn parse(text: [Char]) -> List<Segment> fails ParseError {
 
 // Ends the current alternative with a jump, and points its fork at a new one.
 fn start_alternative(edit segments: List<Segment>, edit group: Group) {
+  require group.fork < segments.size
+
   group.exits.push(segments.size)
   segments.push(:jump(segments.size + 1))
   segments[group.fork] = :fork(segments.size)
@@ -76,6 +78,7 @@ fn start_alternative(edit segments: List<Segment>, edit group: Group) {
 
 // Returns the segment that starts at `at`, and the position after it.
 fn read_segment(text: [Char], at: Size) -> (Segment, Size) {
+  require at < text.size
   claim if succeeds { at < result.1 <= text.size }
   claim if succeeds and result.0 is :literal(char) { text[result.1 - 1] == char }
   claim if succeeds and result.0 is :double_star {

@@ -29,7 +29,10 @@ pub fn StateSet.new(segment_count: Size) -> StateSet {
   StateSet { members: [], indexes: List.filled(2 * (segment_count + 1), Size(0)) }
 }
 
+pub fn StateSet.has_room_for(self, state: State) -> Bool { state.slot() < @indexes.size }
+
 pub fn StateSet.has(self, state: State) -> Bool {
+  require @has_room_for(state)
   claim result == @members.has(state)
 
   @members.get(@indexes[state.slot()]) == state
@@ -37,6 +40,7 @@ pub fn StateSet.has(self, state: State) -> Bool {
 
 // A new state goes at the end of `members`.
 pub fn StateSet.add(edit self, state: State) {
+  require @has_room_for(state)
   claim @members == if (old @members).has(state) { old @members } else { old @members + [state] }
 
   if @has(state) { return }
