@@ -5,6 +5,7 @@ pub module
 // Patterns and paths come from outside, so none of them may crash the caller.
 must not panic
 
+import cost
 import ./core/characters
 import ./core/errors
 import ./core/matcher
@@ -22,12 +23,16 @@ pub type Pattern { segments: List<Segment> }
 
 // Fails at the first mistake that it finds in the pattern.
 pub fn parse(text: Str) -> Pattern fails ParseError {
+  claim terminates
+  claim if succeeds { result.segments.size <= 2 * text.size }
+
   Pattern { segments: parser.parse(text.char_list()) }
 }
 
 // Returns whether the whole path matches. It's compared as it's spelled, with `/` between names.
 pub fn Pattern.matches(self, path: Str) -> Bool {
   claim result == meaning.is_match(@segments, path.char_list())
+  claim cost.steps() <= 2 * (path.size + 2) * matcher.steps_per_char(@segments)
   claim if result and not @segments.has(:double_star) {
     path.char_list().count_of('/') <= @segments.count_of(:literal('/'))
   } by {

@@ -2,17 +2,24 @@
 // It never backtracks, and visits each state at most once for each character.
 part proofs/matcher
 
+import cost
 import ./meaning { fits, is_match, starts_name }
-import ./segments { Segment, leads_forward, separator }
+import ./segments { Segment, leads_forward, separator, widest_class }
 import ./states { State, StateSet }
 
 pub fn matches(segments: [Segment], path: [Char]) -> Bool {
   proved require leads_forward(segments)
   claim result == is_match(segments, path)
+  claim cost.steps() <= (path.size + 2) * steps_per_char(segments)
 
   states = states_after(segments, path)
   proof closed_set_fits_directly(segments, states.members, path, path.size)
   states.has(State { at: segments.size })
+}
+
+// A limit on the work for one character, which is to visit each state and test it against a class.
+pub spec fn steps_per_char(segments: [Segment]) -> Int {
+  (segments.size + 1) * (2 * widest_class(segments) + 40)
 }
 
 // Returns true only if no path that begins with `prefix` can match.
@@ -92,6 +99,8 @@ fn first_states(segments: [Segment]) -> StateSet {
     any_fits(segments, result.members, path, 0) == is_match(segments, path)
   }
 
+  claim cost.steps() <= 24 * (segments.size + 1)
+
   var states = StateSet.new(segments.size)
   states.add(State { at: 0 })
   add_free_moves(segments, edit states, at_name_start: true)
@@ -109,8 +118,11 @@ fn states_after(segments: [Segment], text: [Char]) -> StateSet {
     }
   }
 
+  claim cost.steps() <= (text.size + 1) * steps_per_char(segments)
+
   var current = first_states(segments), next = StateSet.new(segments.size)
   for position, char in text {
+    invariant cost.steps() <= (position + 1) * steps_per_char(segments)
     invariant belongs(segments, current) and next.is_for(segments.size)
     invariant is_closed(segments, current.members, starts_name(text, position))
     invariant every path: List<Char> {
@@ -132,9 +144,12 @@ fn advance(segments: [Segment], current: StateSet, char: Char, edit next: StateS
   proved require leads_forward(segments), belongs(segments, current), next.is_for(segments.size)
   claim belongs(segments, next) and is_closed(segments, next.members, char == separator)
   claim is_one_char_on(segments, current.members, char, next.members)
+  claim cost.steps() < steps_per_char(segments)
 
+  proof current.size_is_bounded(segments.size)
   next.clear()
   for index, state in current.members {
+    invariant cost.steps() <= index * (widest_class(segments) + 8)
     invariant belongs(segments, next)
     invariant every done in current.members[..index] {
       if state_after(segments, done, char) is some(target) { next.members.has(target) }
@@ -172,9 +187,12 @@ fn add_free_moves(segments: [Segment], edit states: StateSet, at_name_start: Boo
   proved require leads_forward(segments), belongs(segments, states)
   claim belongs(segments, states) and is_closed(segments, states.members, at_name_start)
   claim same_matches(segments, old states.members, states.members, at_name_start)
+  claim cost.steps() <= 16 * (segments.size + 1)
 
   var visited: Size = 0
   while visited < states.members.size {
+    invariant visited <= 2 * (segments.size + 1) and cost.steps() <= 8 * visited
+    decreases 2 * (segments.size + 1) - visited
     invariant belongs(segments, states) and visited <= states.members.size
     invariant every index in 0..visited {
       has_moves_of(segments, states.members, states.members[index], at_name_start)
@@ -182,6 +200,7 @@ fn add_free_moves(segments: [Segment], edit states: StateSet, at_name_start: Boo
 
     invariant same_matches(segments, old states.members, states.members, at_name_start)
 
+    proof states.size_is_bounded(segments.size)
     spec before = states.members
     (first, second) = free_moves(segments, states.members[visited], at_name_start)
     if first is some(target) { states.add(target) }

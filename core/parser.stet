@@ -27,6 +27,7 @@ pub spec fn has_two_stars(text: [Char]) -> Bool {
 
 pub fn parse(text: [Char]) -> List<Segment> fails ParseError {
   claim if succeeds { leads_forward(result) }
+  claim if succeeds { result.size <= 2 * text.size }  // Braces are never expanded.
   claim if only_literals(text) is some(literals) { succeeds and result == literals }
   claim if succeeds { adds_no_crossings(result, text) }
 
@@ -34,7 +35,7 @@ pub fn parse(text: [Char]) -> List<Segment> fails ParseError {
   while at < text.size {
     invariant leads_forward(segments)
     invariant every group in groups { group.is_within(segments.size) }
-    invariant at <= text.size
+    invariant at <= text.size and segments.size <= 2 * at
     invariant segments.count_of(:literal('/')) <= text[..at].count_of('/')
     invariant if segments.has(:double_star) { has_two_stars(text) }
     invariant if only_literals(text) is some(literals) {

@@ -23,6 +23,14 @@ pub spec fn StateSet.is_for(self, segment_count: Int) -> Bool {
   @indexes.size == 2 * (segment_count + 1)
 }
 
+pub proof fn StateSet.size_is_bounded(self, segment_count: Int) {
+  require @is_for(segment_count)
+
+  claim @members.size <= 2 * (segment_count + 1)
+
+  pigeonhole_in_range(@members, state => state.slot(), 0, @indexes.size)
+}
+
 pub fn StateSet.new(segment_count: Size) -> StateSet {
   claim result.is_for(segment_count) and result.members.is_empty()
 
