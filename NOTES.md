@@ -6,6 +6,9 @@
 - **Should `./a`, `a//b` and `a/../b` be tidied before they're compared?** They aren't, in patterns
   or in paths, since an escaped name would then match other names too.
 - **Should wildcards leave out hidden names?** They don't, since a backup would silently lose files.
+- **Where does a search start if alternatives have different roots,** as in `{/etc,src}/*` or
+  `{../lib,src}/*`? SPEC.md asks for one folder, so the base is empty. A walker that only goes down
+  from the current folder won't come to `/etc` or `../lib`, and needs a pattern for each root.
 - **Should callers see the segments?** SPEC.md gives them no use for those, so they're private. A
   segment is one piece of a pattern, such as a character, a class or a star, and not all that's
   between two slashes, since braces may hold slashes.
@@ -18,3 +21,20 @@
 5. Braces match just what their alternatives would, written out one by one, but no pattern makes a
    match take longer than in proportion to the pattern's length times the path's.
 6. An unclosed bracket or a backward range is reported at its position, and never guessed at.
+
+## Other rules
+- `a/**` matches what's below `a`, and not `a` itself. `a{,/**}` matches both.
+- A final slash is an ordinary character, so `build/` matches only the path `build/`.
+- A wildcard can match an empty name, so `a/*` matches `a/`, and `**/a` matches `/x/a`.
+- Three or more stars in a row mean the same as two. Stars with a brace between them aren't joined,
+  so `*{*,a}` stays inside a name.
+- A character is one Unicode code point, and text isn't normalized. Named classes hold only ASCII.
+- In a class, a `]` that comes first and a `-` that comes first or last are ordinary members.
+- A `]` or `}` that closes nothing, a comma outside braces and a leading `!` are ordinary characters.
+- Braces need no comma, and have no ranges: `{a}` matches `a`, and `{1..3}` matches `1..3`.
+- A final backslash and an unknown class name are mistakes too.
+- One mistake is reported. A range's position is that of its first character. An unclosed brace is
+  reported only if there's no other mistake, and if several are open, it's the first.
+- The base stops at the first wildcard or class, even one such as `[a]`, or where alternatives
+  differ. For a pattern that's just a path, it's that path's folder.
+- `can_skip` takes a folder with or without its final slash, and never skips "" or ".".

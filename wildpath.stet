@@ -1,4 +1,10 @@
-// Matches paths against patterns such as `src/**/*.{png,svg}`.
+// Matches paths against patterns such as `src/**/*.{png,svg}`, and tells a directory walker where
+// to start and which folders to skip. README.md describes the patterns.
+//
+//     pictures = wildpath.parse(`src/**/*.{png,svg}`)
+//     pictures.matches("src/ui/logo.svg")  // true
+//     pictures.base()                      // "src/"
+//     pictures.can_skip("docs")            // true
 
 pub module
 

@@ -256,3 +256,14 @@ test "escaped names can be alternatives" (first: Text, second: Text, other: Text
   expect pattern.matches(first) and pattern.matches(second)
   expect pattern.matches(other) == (other == first or other == second)
 }
+
+// The odd cases that the notes describe.
+test is_match {
+  "src/**", "src/../secret" => true
+  "build/", "build"         => false
+  "build/", "build/"        => true
+  "a/*", "a/"               => true
+  "!a", "!a"                => true
+  `{1..3}`, "2"             => false
+  `{1..3}`, "1..3"          => true
+}
