@@ -59,12 +59,6 @@ pub fn Pattern.can_skip(self, folder: Str) -> Bool {
   if folder == "" or folder == "." { return false }
 
   prefix = if folder.ends_with("/") { "{folder}" } else { "{folder}/" }
-  prove every path: Text {
-    if is_below(path, folder) { prefix.char_list().is_prefix_of(path.char_list()) }
-  } by {
-    text_lemmas.same_prefix(path, prefix)
-  }
-
   matcher.rules_out(@segments, prefix.char_list())
 }
 
@@ -78,7 +72,6 @@ pub fn Pattern.base(self) -> Text {
   prefix = matcher.fixed_prefix(@segments)
   end = prefix.find_last_where(char => char == separator) else return ""
   folder = Text.from_chars(prefix[..end + 1])
-  proof text_lemmas.same_code_points(folder, prefix[..end + 1])
   prove every path: Text {
     if @matches(path) { path.starts_with(folder) }
   } by {
@@ -94,10 +87,7 @@ pub fn escape(name: Str) -> Text {
   claim characters.only_literals(result.char_list())
     == name.char_list().map(char => Segment.literal(char))
 
-  chars = characters.escape(name.char_list())
-  escaped = Text.from_chars(chars)
-  proof text_lemmas.same_code_points(escaped, chars)
-  escaped
+  Text.from_chars(characters.escape(name.char_list()))
 }
 
 // Whether a path is spelled as the folder, a slash, and anything else.

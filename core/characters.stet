@@ -100,7 +100,6 @@ proof fn literals_join(first: [Char], second: [Char]) {
 
   if first.size > 0 and first != ['\\'] {
     size = if first[0] == '\\' { 2 } else { 1 }
-    prove (first + second)[size..] == first[size..] + second
     literals_join(first[size..], second)
   }
 }

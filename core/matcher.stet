@@ -44,7 +44,6 @@ pub fn fixed_prefix(segments: [Segment]) -> List<Char> {
 
   // Each of the characters comes from a segment of its own.
   for _ in 0..segments.size {
-    invariant belongs(segments, current) and next.is_for(segments.size)
     invariant is_closed(segments, current.members, starts_name(prefix, prefix.size))
     invariant every path: List<Char> {
       if is_match(segments, path) {
@@ -122,8 +121,6 @@ fn states_after(segments: [Segment], text: [Char]) -> StateSet {
 
   var current = first_states(segments), next = StateSet.new(segments.size)
   for position, char in text {
-    invariant cost.steps() <= (position + 1) * steps_per_char(segments)
-    invariant belongs(segments, current) and next.is_for(segments.size)
     invariant is_closed(segments, current.members, starts_name(text, position))
     invariant every path: List<Char> {
       if text.is_prefix_of(path) {
@@ -150,14 +147,6 @@ fn advance(segments: [Segment], current: StateSet, char: Char, edit next: StateS
   next.clear()
   for index, state in current.members {
     invariant cost.steps() <= index * (widest_class(segments) + 8)
-    invariant belongs(segments, next)
-    invariant every done in current.members[..index] {
-      if state_after(segments, done, char) is some(target) { next.members.has(target) }
-    }
-
-    invariant every target in next.members {
-      any source in current.members { state_after(segments, source, char) == target }
-    }
 
     if state_after(segments, state, char) is some(target) { next.add(target) }
   }
@@ -191,9 +180,10 @@ fn add_free_moves(segments: [Segment], edit states: StateSet, at_name_start: Boo
 
   var visited: Size = 0
   while visited < states.members.size {
-    invariant visited <= 2 * (segments.size + 1) and cost.steps() <= 8 * visited
     decreases 2 * (segments.size + 1) - visited
-    invariant belongs(segments, states) and visited <= states.members.size
+    invariant visited <= 2 * (segments.size + 1) and cost.steps() <= 8 * visited
+
+    // The states before `visited` have had their moves added, and the rest are the queue.
     invariant every index in 0..visited {
       has_moves_of(segments, states.members, states.members[index], at_name_start)
     }
@@ -201,11 +191,9 @@ fn add_free_moves(segments: [Segment], edit states: StateSet, at_name_start: Boo
     invariant same_matches(segments, old states.members, states.members, at_name_start)
 
     proof states.size_is_bounded(segments.size)
-    spec before = states.members
     (first, second) = free_moves(segments, states.members[visited], at_name_start)
     if first is some(target) { states.add(target) }
     if second is some(target) { states.add(target) }
-    proof moves_keep_matches(segments, before, before[visited], states.members, at_name_start)
     visited += 1
   }
 }

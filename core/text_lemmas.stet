@@ -16,13 +16,9 @@ pub proof fn same_chars(first: Str, second: Str) {
 pub proof fn same_prefix(text: Str, start: Str) {
   claim text.starts_with(start) == start.char_list().is_prefix_of(text.char_list())
 
-  if text.starts_with(start) {
-    prove text.bytes == start.bytes + text.bytes[start.size..]
-    utf8_chars_join(start, text.bytes[start.size..])
-  } else if start.char_list().is_prefix_of(text.char_list()) {
+  if start.char_list().is_prefix_of(text.char_list()) {
     rest = Text.from_chars(text.char_list()[start.char_list().size..])
     utf8_chars_join(start, rest)
-    utf8_join(start, rest)
     utf8_back(text, start.bytes + rest.bytes)
   }
 }

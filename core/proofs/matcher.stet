@@ -40,17 +40,6 @@ spec fn fits_directly(segments: [Segment], state: State, path: [Char], position:
   }
 }
 
-// The matcher's two kinds of move are all the ways that a state can fit.
-proof fn one_move(segments: [Segment], state: State, path: [Char], position: Int) {
-  require leads_forward(segments), state.at <= segments.size, 0 <= position <= path.size
-
-  spec moves = free_moves(segments, state, starts_name(path, position))
-  claim state_fits(segments, state, path, position)
-    == (fits_directly(segments, state, path, position)
-      or (moves.0 is some(target) and state_fits(segments, target, path, position))
-      or (moves.1 is some(target) and state_fits(segments, target, path, position)))
-}
-
 // Free moves go forward, so in a closed set they end at a state that fits directly.
 proof fn follow_moves(
   segments: [Segment],
@@ -66,7 +55,6 @@ proof fn follow_moves(
 
   claim any member in states { fits_directly(segments, member, path, position) }
 
-  one_move(segments, state, path, position)
   (first, second) = free_moves(segments, state, starts_name(path, position))
   if first is some(target) and state_fits(segments, target, path, position) {
     follow_moves(segments, states, target, path, position)
@@ -87,14 +75,6 @@ proof fn closed_set_fits_directly(
 
   claim any_fits(segments, states, path, position)
     == any state in states { fits_directly(segments, state, path, position) }
-
-  prove every state in states {
-    if fits_directly(segments, state, path, position) {
-      state_fits(segments, state, path, position)
-    }
-  } by {
-    one_move(segments, state, path, position)
-  }
 
   prove every state in states {
     if state_fits(segments, state, path, position) {
@@ -118,32 +98,6 @@ spec fn same_matches(
         any_fits(segments, first, path, position) == any_fits(segments, second, path, position)
       }
     }
-  }
-}
-
-proof fn moves_keep_matches(
-  segments: [Segment],
-  before: [State],
-  state: State,
-  after: [State],
-  at_name_start: Bool,
-) {
-  spec moves = free_moves(segments, state, at_name_start)
-
-  require leads_forward(segments), state.at <= segments.size, before.has(state)
-  require every member in before { after.has(member) }
-  require every member in after { before.has(member) or moves.0 == member or moves.1 == member }
-
-  claim same_matches(segments, before, after, at_name_start)
-
-  prove every path: List<Char> {
-    every position in 0..=path.size {
-      if starts_name(path, position) == at_name_start {
-        any_fits(segments, before, path, position) == any_fits(segments, after, path, position)
-      }
-    }
-  } by {
-    one_move(segments, state, path, position)
   }
 }
 
