@@ -1,16 +1,23 @@
 // The mistakes that a pattern can have.
 
-pub table Problem   | message: Literal {
-  unclosed_bracket  | "unclosed ["
-  unclosed_brace    | "unclosed \{"
-  backward_range    | "backward character range"
-  unknown_class     | "unknown class name"
-  unfinished_escape | "nothing follows the backslash"
-}
+pub type Problem =
+  | unclosed_bracket
+  | unclosed_brace
+  | backward_range
+  | unknown_class
+  | unfinished_escape
 
 // The position counts the characters before the mistake, so the first character is at 0.
 pub data ParseError { problem: Problem, position: Size }
 
 pub ParseError is Shown {
-  fn text(self) -> LogLine { "{@problem.message} at position {@position}" }
+  fn text(self) -> LogLine {
+    match @problem {
+      :unclosed_bracket => "unclosed [ at position {@position}"
+      :unclosed_brace => "unclosed \{ at position {@position}"
+      :backward_range => "backward character range at position {@position}"
+      :unknown_class => "unknown class name at position {@position}"
+      :unfinished_escape => "nothing follows the backslash at position {@position}"
+    }
+  }
 }
