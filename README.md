@@ -63,7 +63,7 @@ the time can grow with the product of the two, so set your own limit if stranger
   the number of ranges in the largest class if there is one.
 - **`matches` gives the answers of a plain definition** (core/meaning.stet) for the parsed segments.
   There, a single star, a `?` and a class never match a separator.
-- **No pattern or path causes a panic,** and parsing always ends.
+- **No pattern or path causes a panic,** and every call ends.
 
 ## What's only tested
 - That the parser turns classes, braces and stars into the right segments. Generated patterns are

@@ -51,6 +51,7 @@ pub fn Pattern.matches(self, path: Str) -> Bool {
 // Returns true if nothing below the folder can match, so that a walker needn't enter it. The folder
 // itself may still match. Spell it as your paths begin, with or without a final slash.
 pub fn Pattern.can_skip(self, folder: Str) -> Bool {
+  claim terminates
   claim every path: Text {
     if result and is_below(path, folder) { not @matches(path) }
   }
@@ -65,6 +66,7 @@ pub fn Pattern.can_skip(self, folder: Str) -> Bool {
 // Returns the folder where a search should start. It ends with a slash, so that adding a name to it
 // makes a path, or it's empty if the pattern has no fixed folder.
 pub fn Pattern.base(self) -> Text {
+  claim terminates
   claim every path: Text {
     if @matches(path) { path.starts_with(result) }
   }
@@ -84,6 +86,7 @@ pub fn Pattern.base(self) -> Text {
 // Returns a pattern that matches only this name or path. It can also be a part of a larger pattern,
 // even as an alternative in braces.
 pub fn escape(name: Str) -> Text {
+  claim terminates
   claim characters.only_literals(result.char_list())
     == name.char_list().map(char => Segment.literal(char))
 
