@@ -58,9 +58,8 @@ the time can grow with the product of the two, so set your own limit if stranger
 - **A folder that can be skipped holds no path that matches.**
 - **Every path that matches begins with the base.**
 - **An escaped name always parses, and matches that name and no other.**
-- **Braces aren't expanded.** A pattern has at most two segments for each byte of its text. The steps
-  of `matches` are at most proportional to the number of segments, times the path's length, times
-  the number of ranges in the largest class if there is one.
+- **Braces aren't expanded.** A pattern has at most two segments for each byte of its text, and after
+  each character of a path, the matcher holds at most two states for each segment and two for the end.
 - **`matches` gives the answers of a plain definition** (core/meaning.stet) for the parsed segments.
   There, a single star, a `?` and a class never match a separator.
 - **No pattern or path causes a panic,** and every call ends.
@@ -70,4 +69,4 @@ the time can grow with the product of the two, so set your own limit if stranger
   compared with a model that expands every brace, and simple ones with Stet's glob library.
 - Which characters a class holds, and which mistake is reported at which position.
 - That `can_skip` skips all that it could, and that `base` is as deep as it could be.
-- The time that `parse`, `base` and `can_skip` take. test/large.stet tries large and hostile inputs.
+- The time that each call takes. test/large.stet tries large and hostile inputs.

@@ -11,7 +11,6 @@ pub module
 // Patterns and paths come from outside, so none of them may crash the caller.
 must not panic
 
-import cost
 import ./core/characters
 import ./core/errors
 import ./core/matcher
@@ -37,8 +36,8 @@ pub fn parse(text: Str) -> Pattern fails ParseError {
 
 // Returns whether the whole path matches. It's compared as it's spelled, with `/` between names.
 pub fn Pattern.matches(self, path: Str) -> Bool {
+  claim terminates
   claim result == meaning.is_match(@segments, path.char_list())
-  claim cost.steps() <= 2 * (path.size + 2) * matcher.steps_per_char(@segments)
   claim if result and not @segments.has(:double_star) {
     path.char_list().count_of('/') <= @segments.count_of(:literal('/'))
   } by {

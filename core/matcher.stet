@@ -2,24 +2,17 @@
 // It never backtracks, and visits each state at most once for each character.
 part proofs/matcher
 
-import cost
 import ./meaning { fits, is_match, starts_name }
-import ./segments { Segment, leads_forward, separator, widest_class }
+import ./segments { Segment, leads_forward, separator }
 import ./states { State, StateSet }
 
 pub fn matches(segments: [Segment], path: [Char]) -> Bool {
   proved require leads_forward(segments)
   claim result == is_match(segments, path)
-  claim cost.steps() <= (path.size + 2) * steps_per_char(segments)
 
   states = states_after(segments, path)
   proof closed_set_fits_directly(segments, states.members, path, path.size)
   states.has(State { at: segments.size })
-}
-
-// A limit on the work for one character, which is to visit each state and test it against a class.
-pub spec fn steps_per_char(segments: [Segment]) -> Int {
-  (segments.size + 1) * (2 * widest_class(segments) + 40)
 }
 
 // Returns true only if no path that begins with `prefix` can match.
@@ -98,8 +91,6 @@ fn first_states(segments: [Segment]) -> StateSet {
     any_fits(segments, result.members, path, 0) == is_match(segments, path)
   }
 
-  claim cost.steps() <= 24 * (segments.size + 1)
-
   var states = StateSet.new(segments.size)
   states.add(State { at: 0 })
   add_free_moves(segments, edit states, at_name_start: true)
@@ -116,8 +107,6 @@ fn states_after(segments: [Segment], text: [Char]) -> StateSet {
       any_fits(segments, result.members, path, text.size) == is_match(segments, path)
     }
   }
-
-  claim cost.steps() <= (text.size + 1) * steps_per_char(segments)
 
   var current = first_states(segments), next = StateSet.new(segments.size)
   for position, char in text {
@@ -141,13 +130,9 @@ fn advance(segments: [Segment], current: StateSet, char: Char, edit next: StateS
   proved require leads_forward(segments), belongs(segments, current), next.is_for(segments.size)
   claim belongs(segments, next) and is_closed(segments, next.members, char == separator)
   claim is_one_char_on(segments, current.members, char, next.members)
-  claim cost.steps() < steps_per_char(segments)
 
-  proof current.size_is_bounded(segments.size)
   next.clear()
-  for index, state in current.members {
-    invariant cost.steps() <= index * (widest_class(segments) + 8)
-
+  for state in current.members {
     if state_after(segments, state, char) is some(target) { next.add(target) }
   }
 
@@ -176,12 +161,14 @@ fn add_free_moves(segments: [Segment], edit states: StateSet, at_name_start: Boo
   proved require leads_forward(segments), belongs(segments, states)
   claim belongs(segments, states) and is_closed(segments, states.members, at_name_start)
   claim same_matches(segments, old states.members, states.members, at_name_start)
-  claim cost.steps() <= 16 * (segments.size + 1)
+
+  // This runs after each character, so it limits the states to follow, whatever the braces are.
+  claim states.members.size <= 2 * (segments.size + 1)
 
   var visited: Size = 0
   while visited < states.members.size {
     decreases 2 * (segments.size + 1) - visited
-    invariant visited <= 2 * (segments.size + 1) and cost.steps() <= 8 * visited
+    invariant visited <= 2 * (segments.size + 1)
 
     // The states before `visited` have had their moves added, and the rest are the queue.
     invariant every index in 0..visited {

@@ -30,17 +30,3 @@ pub spec fn leads_forward(segments: [Segment]) -> Bool {
     if segment is :fork(target) | :jump(target) { at < target <= segments.size }
   }
 }
-
-// The number of ranges in the largest class.
-pub spec fn widest_class(segments: [Segment]) -> Int {
-  claim result >= 0
-  claim every segment in segments {
-    if segment is :class(class) { class.ranges.size <= result }
-  }
-
-  last = segments.last() else return 0
-  max(
-    widest_class(segments[..segments.size - 1]),
-    if last is :class(class) { class.ranges.size } else { 0 },
-  )
-}
