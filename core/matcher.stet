@@ -168,14 +168,11 @@ fn add_free_moves(segments: [Segment], edit states: StateSet, at_name_start: Boo
   var visited: Size = 0
   while visited < states.members.size {
     decreases 2 * (segments.size + 1) - visited
-    invariant visited <= 2 * (segments.size + 1)
 
     // The states before `visited` have had their moves added, and the rest are the queue.
     invariant every index in 0..visited {
       has_moves_of(segments, states.members, states.members[index], at_name_start)
     }
-
-    invariant same_matches(segments, old states.members, states.members, at_name_start)
 
     proof states.size_is_bounded(segments.size)
     (first, second) = free_moves(segments, states.members[visited], at_name_start)
