@@ -37,4 +37,5 @@
   reported only if there's no other mistake, and if several are open, it's the first.
 - The base stops at the first wildcard or class, even one such as `[a]`, or where alternatives
   differ. For a pattern that's just a path, it's that path's folder.
-- `can_skip` takes a folder with or without its final slash, and never skips "" or ".".
+- `can_skip` takes a folder with or without its final slash, and never skips "", "." or "./". The
+  root, "/", is a folder like any other, and isn't "" with a final slash.

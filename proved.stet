@@ -2,7 +2,7 @@
 import ./core/meaning
 import ./core/parser
 import ./core/text_lemmas
-import ./wildpath
+import ./wildpath { Pattern }
 
 // An escaped name is always a valid pattern, which matches that name and no other.
 pub fn match_escaped(name: Str, path: Str) -> Bool {
@@ -21,4 +21,16 @@ pub fn match_without_two_stars(pattern: Str, path: Str) -> Bool {
   }
 
   wildpath.parse(pattern).matches(path)
+}
+
+// A final slash makes no difference to whether a folder is skipped.
+pub proof fn final_slash_is_ignored(pattern: Pattern, folder: Str, with_slash: Str) {
+  require folder != "", not folder.ends_with("/"), with_slash.bytes == folder.bytes + ['/']
+
+  claim pattern.can_skip(folder) == pattern.can_skip(with_slash)
+}
+
+// A walker always gets into the folder that it starts from.
+pub proof fn top_is_never_skipped(pattern: Pattern) {
+  claim not pattern.can_skip("") and not pattern.can_skip(".") and not pattern.can_skip("./")
 }

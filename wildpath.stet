@@ -55,8 +55,8 @@ pub fn Pattern.can_skip(self, folder: Str) -> Bool {
     if result and is_below(path, folder) { not @matches(path) }
   }
 
-  // Walkers use both of these for the top, and may leave them out of the paths below it.
-  if folder == "" or folder == "." { return false }
+  // Walkers use all of these for the top, and may leave them out of the paths below it.
+  if folder == "" or folder == "." or folder == "./" { return false }
 
   prefix = if folder.ends_with("/") { "{folder}" } else { "{folder}/" }
   matcher.rules_out(@segments, prefix.char_list())

@@ -208,6 +208,7 @@ test skips {
   "src/*.c", "src/a.c"    => true
   "src/*.c", ""           => false
   "src/*.c", "."          => false
+  "src/*.c", "./"         => false
   "src/*.c", "/"          => true
   "src", "src"            => true
   "*/test/*", "a"         => false
@@ -216,6 +217,14 @@ test skips {
   "./src/*", "./src"      => false
   `{a/b,c}/*`, "a"        => false
   `{a/b,c}/*`, "a/c"      => true
+}
+
+test "a folder gets the same answer with and without its final slash" {
+  pattern = parse(each("", "src/*", "./src/*", "../*", "/*", "*/*", "?/é/**", `{.,src}//*`))
+  names = ["", ".", "..", "src", "é"]
+  parent = each("", "{each(names)}/", "{each(names)}/{each(names)}/")
+  folder = "{parent}{each(names[1..])}"
+  expect pattern.can_skip(folder) == pattern.can_skip("{folder}/")
 }
 
 fn base_of(pattern: Str) -> Text { parse(pattern).base() }
