@@ -1,6 +1,7 @@
 // Reads and escapes the parts of a pattern that stand for one character. Each reader takes the
 // position where its part starts, and also returns the position after it.
 import ./errors { ParseError }
+import ./grammar { class_at, first_member, member_at, members_from }
 import ./named_classes { NamedClass }
 import ./segments { Class, Range, Segment }
 
@@ -17,27 +18,51 @@ pub fn read_char(text: [Char], at: Size) -> (Char, Size) fails ParseError {
 pub fn read_class(text: [Char], start: Size) -> (Class, Size) fails ParseError {
   require start < text.size
   claim if succeeds { start < result.1 <= text.size }
+  claim if class_at(text, start) returns class { succeeds and result == class }
+  claim if class_at(text, start) fails mistake { fails mistake }
 
   is_negated = text.get(start + 1) is some('!' | '^')
   var ranges = List<Range>(), at: Size = start + if is_negated { 2 } else { 1 }
   while at < text.size {
+    spec first = first_member(text, start)
+    spec whole = members_from(text, start, first)
+    spec rest = members_from(text, start, at)
+
+    invariant at >= first and ranges.is_empty() == (at == first)
+    invariant if whole succeeds {
+      rest succeeds and whole.0 == ranges + rest.0 and whole.1 == rest.1
+    }
+
+    invariant if whole fails mistake { rest fails mistake }
+
     // A class can't be empty, so a ] that comes first is one of its members.
     if text[at] == ']' and not ranges.is_empty() { return (Class { ranges, is_negated }, at + 1) }
-
-    if read_class_name(text, at) is some((name, end)) {
-      named = NamedClass.from_name(name)
-        else fail ParseError { problem: :unknown_class, position: at }
-
-      ranges.extend(named.ranges)
-      at = end
-    } else {
-      (range, end) = read_range(text, at)
-      ranges.push(range)
-      at = end
-    }
+    at = read_member(text, at, edit ranges)
   }
 
   fail ParseError { problem: :unclosed_bracket, position: start }
+}
+
+// Reads one member of a class, and adds the characters that it stands for to `ranges`.
+fn read_member(text: [Char], at: Size, edit ranges: List<Range>) -> Size fails ParseError {
+  require at < text.size
+  claim if member_at(text, at) returns (added, end) {
+    succeeds and ranges == old ranges + added and result == end
+  }
+
+  claim if member_at(text, at) fails mistake { fails mistake }
+
+  if read_class_name(text, at) is some((name, end)) {
+    named = NamedClass.from_name(name)
+      else fail ParseError { problem: :unknown_class, position: at }
+
+    ranges.extend(named.ranges)
+    return end
+  }
+
+  (range, end) = read_range(text, at)
+  ranges.push(range)
+  end
 }
 
 // Reads a range such as a-z, or a single character. A dash that ends the class is just a dash.
