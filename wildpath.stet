@@ -13,6 +13,7 @@ must not panic
 
 import ./core/characters
 import ./core/errors
+import ./core/grammar
 import ./core/matcher
 import ./core/meaning
 import ./core/parser
@@ -30,6 +31,7 @@ pub type Pattern { segments: List<Segment> }
 pub fn parse(text: Str) -> Pattern fails ParseError {
   claim terminates
   claim if succeeds { result.segments.size <= 2 * text.size }
+  claim if grammar.tokens_of(text.char_list()) fails mistake { fails mistake } else { succeeds }
 
   Pattern { segments: parser.parse(text.char_list()) }
 }

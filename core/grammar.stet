@@ -1,11 +1,71 @@
 // How a pattern's text is read, and which mistake it has. This is never compiled, and the parser is
-// proved to agree with it. Each function also returns the position after what it has read.
+// proved to agree with it. A function that reads one part also returns the position after it.
 import ./errors { ParseError }
 import ./named_classes { NamedClass }
-import ./segments { Class, Range }
+import ./segments { Class, Range, Segment }
 
 // No list in a running program is longer than this.
 pub const max_size = 1 << 48
+
+// A brace or a comma that has its special meaning, or else a segment that stands for characters.
+pub spec type Token = open | comma | close | piece(Segment)
+
+// Reads a whole pattern, or fails with the mistake that has to be reported.
+pub spec fn tokens_of(text: [Char]) -> [Token] fails ParseError {
+  require text.size <= max_size
+
+  tokens_from(text, 0, 0, 0)
+}
+
+// At `at`, there are `depth` braces open, and if there are any, the first is at `outermost`.
+pub spec fn tokens_from(text: [Char], at: Int, depth: Int, outermost: Size) -> [Token]
+    fails ParseError {
+  require 0 <= at <= text.size <= max_size
+  decreases text.size - at
+
+  if at == text.size {
+    if depth > 0 {
+      fail ParseError { problem: :unclosed_brace, position: outermost }
+    }
+
+    return []
+  }
+
+  match text[at] {
+    '{' => [Token.open]
+      + tokens_from(text, at + 1, depth + 1, if depth > 0 { outermost } else { at })
+    ',' if depth > 0 => [Token.comma] + tokens_from(text, at + 1, depth, outermost)
+    '}' if depth > 0 => [Token.close] + tokens_from(text, at + 1, depth - 1, outermost)
+    else => {
+      (segment, end) = piece_at(text, at)
+      [Token.piece(segment)] + tokens_from(text, end, depth, outermost)
+    }
+  }
+}
+
+// A wildcard, a class or a character. Any run of two stars or more is one wildcard.
+pub spec fn piece_at(text: [Char], at: Int) -> (Segment, Int) fails ParseError {
+  opaque
+
+  require 0 <= at < text.size <= max_size
+  claim if succeeds {
+    at < result.1 <= text.size and result.0 is not (:fork(_) | :jump(_))
+  }
+
+  match text[at] {
+    '?' => (:any_char, at + 1)
+    '*' if text.get(at + 1) != '*' => (:star, at + 1)
+    '*' => (:double_star, at + (text[at..].find_where(char => char != '*') else (text.size - at)))
+    '[' => {
+      (class, end) = class_at(text, at)
+      (:class(class), end)
+    }
+    else => {
+      (char, end) = char_at(text, at)
+      (:literal(char), end)
+    }
+  }
+}
 
 // A character, or a backslash and the character that it escapes.
 pub spec fn char_at(text: [Char], at: Int) -> (Char, Int) fails ParseError {

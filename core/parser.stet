@@ -1,6 +1,7 @@
 // Turns a pattern's text into segments.
 import ./characters { only_literals, read_char, read_class }
 import ./errors { ParseError }
+import ./grammar { piece_at, tokens_from, tokens_of }
 import ./segments { Segment, leads_forward }
 
 // A pair of braces that hasn't been closed yet. Its forks and jumps are filled in as their targets
@@ -30,9 +31,14 @@ pub fn parse(text: [Char]) -> List<Segment> fails ParseError {
   claim if succeeds { result.size <= 2 * text.size }  // Braces are never expanded.
   claim if only_literals(text) is some(literals) { succeeds and result == literals }
   claim if succeeds { adds_no_crossings(result, text) }
+  claim if tokens_of(text) fails mistake { fails mistake } else { succeeds }
 
   var segments = List<Segment>(), groups = List<Group>(), at: Size = 0
+  spec var outermost: Size = 0
   while at < text.size {
+    spec whole = tokens_of(text)
+    spec unread = tokens_from(text, at, groups.size, outermost)
+
     invariant leads_forward(segments)
     invariant every group in groups { group.is_within(segments.size) }
     invariant at <= text.size and segments.size <= 2 * at
@@ -42,7 +48,11 @@ pub fn parse(text: [Char]) -> List<Segment> fails ParseError {
       groups.is_empty() and only_literals(text[at..]) is some(rest) and segments + rest == literals
     }
 
+    invariant if groups.first() is some(group) { group.position == outermost }
+    invariant if whole fails mistake { unread fails mistake } else { unread succeeds }
+
     if text[at] == '{' {
+      spec outermost = if groups.is_empty() { at } else { outermost }
       groups.push(Group { position: at, fork: segments.size })
       segments.push(:fork(segments.size + 1))
       at += 1
@@ -78,9 +88,15 @@ fn start_alternative(edit segments: List<Segment>, edit group: Group) {
 }
 
 // Returns the segment that starts at `at`, and the position after it.
-fn read_segment(text: [Char], at: Size) -> (Segment, Size) {
+fn read_segment(text: [Char], at: Size) -> (Segment, Size) fails ParseError {
   require at < text.size
   claim if succeeds { at < result.1 <= text.size }
+  claim if piece_at(text, at) fails mistake {
+    fails mistake
+  } else {
+    succeeds and result == piece_at(text, at)
+  }
+
   claim if succeeds and result.0 is :literal(char) { text[result.1 - 1] == char }
   claim if succeeds and result.0 is :double_star {
     result.1 >= at + 2 and text[at] == '*' and text[at + 1] == '*'
