@@ -1,5 +1,6 @@
 // Laws about several calls. This file is only here for its proofs.
 import ./core/meaning
+import ./core/mistake_lemmas { is_backward_range, is_open_brace, is_open_bracket, points_at_cause }
 import ./core/parser
 import ./core/text_lemmas
 import ./wildpath { Pattern }
@@ -33,4 +34,31 @@ pub proof fn final_slash_is_ignored(pattern: Pattern, folder: Str, with_slash: S
 // A walker always gets into the folder that it starts from.
 pub proof fn top_is_never_skipped(pattern: Pattern) {
   claim not pattern.can_skip("") and not pattern.can_skip(".") and not pattern.can_skip("./")
+}
+
+// A bracket or a brace that nothing could close is always refused, whatever else is in the pattern.
+pub proof fn open_bracket_is_refused(pattern: Str, at: Size) {
+  require is_open_bracket(pattern.char_list(), at) or is_open_brace(pattern.char_list(), at)
+
+  claim wildpath.parse(pattern) fails _
+
+  mistake_lemmas.open_brackets_fail(pattern.char_list(), 0, 0, 0, at)
+}
+
+// A first class that begins with a backward range is blamed for it, whatever mistakes come later.
+pub proof fn backward_range_is_named(pattern: Str, at: Size) {
+  require is_backward_range(pattern.char_list(), at)
+
+  claim wildpath.parse(pattern) fails mistake
+    and mistake.problem == :backward_range
+    and mistake.position == at
+
+  mistake_lemmas.backward_ranges_fail(pattern.char_list(), 0, 0, 0, at)
+}
+
+// Nothing is refused without a cause at the position that's reported.
+pub proof fn refusal_has_a_cause(pattern: Str) {
+  claim if wildpath.parse(pattern) fails mistake { points_at_cause(pattern.char_list(), mistake) }
+
+  mistake_lemmas.mistakes_point_at_cause(pattern.char_list(), 0, 0, 0)
 }

@@ -95,7 +95,9 @@ pub spec fn first_member(text: [Char], start: Int) -> Int {
 pub spec fn members_from(text: [Char], start: Int, at: Int) -> ([Range], Int) fails ParseError {
   require 0 <= start < at, start < text.size <= max_size
   decreases text.size - at
-  claim if succeeds { result.0.size < result.1 - at and result.1 <= text.size }
+  claim if succeeds {
+    result.0.size < result.1 - at and text.get(result.1 - 1) == ']'
+  }
 
   if at >= text.size {
     fail ParseError { problem: :unclosed_bracket, position: start }
