@@ -1,0 +1,93 @@
+// Plants mistakes among valid parts, and expects the right one of them to be named. The answer
+// comes from how the pattern was put together, and not from reading it.
+import wildpath { Problem }
+
+// A part reads the same wherever it stands. `offset` counts the characters before its mistake.
+table Part       | text: Str       | problem: Problem? | offset: Size {
+  open           | `{`             | none              | 0
+  close          | `}`             | none              | 0
+  comma          | `,`             | none              | 0
+  wide           | `é𝄞`            | none              | 0
+  stars          | `**`            | none              | 0
+  stray          | `z-a]`          | none              | 0
+  escapes        | `\[\{\}\\`      | none              | 0
+  open_in_class  | `[]{[]`         | none              | 0
+  close_in_class | `[!]}]`         | none              | 0
+  dashes         | `[-z\-az-]`     | none              | 0
+  ranges         | `[a-aa-é-a]`    | none              | 0
+  named          | `[[:upper:]-A]` | none              | 0
+  backward       | `[b-a]`         | :backward_range   | 1
+  backward_later | `[^é0-9é-z9-0]` | :backward_range   | 6
+  backward_first | `[]-\[]`        | :backward_range   | 1
+  backward_named | `[z-[:alpha:]]` | :backward_range   | 1
+  unknown        | `[é[:no:]z-a]`  | :unknown_class    | 2
+}
+
+// These can only come last, since a ] after them would close them.
+table Ending | text: Str    | problem: Problem?  | offset: Size {
+  nothing    | ""           | none               | 0
+  bracket    | `[`          | :unclosed_bracket  | 0
+  empty      | `[!]`        | :unclosed_bracket  | 0
+  brackets   | `[a[b}`      | :unclosed_bracket  | 0
+  half_range | `[z-`        | :unclosed_bracket  | 0
+  escaped    | `[a\]`       | :unclosed_bracket  | 0
+  named      | `[[:digit:]` | :unclosed_bracket  | 0
+  backward   | `[az-a`      | :backward_range    | 2
+  backslash  | `\`          | :unfinished_escape | 0
+  in_range   | `[a-\`       | :unfinished_escape | 3
+}
+
+fn expected(parts: [Part], ending: Ending) -> (Problem, Int)? {
+  var position = 0, open = List<Int>()
+  for part in parts {
+    if part.problem is some(problem) { return (problem, position + part.offset) }
+    if part is :open { open.push(position) }
+    if part is :close { _ = open.pop() }
+    position += part.text.char_count()
+  }
+
+  if ending.problem is some(problem) { return (problem, position + ending.offset) }
+  (:unclosed_brace, try open.first())
+}
+
+fn reported(text: Str) -> (Problem, Int)? {
+  _ = wildpath.parse(text) catch e { return (e.problem, e.position) }
+  none
+}
+
+fn check(parts: [Part], ending: Ending) {
+  text = parts.map(part => part.text).join("") + ending.text
+  expect (text, reported(text)) == (text, expected(parts, ending))
+}
+
+test "the right mistake is named among any three parts and an ending" {
+  ending = each(Ending.all)
+  for first in Part.all {
+    for second in Part.all {
+      for third in Part.all { check([first, second, third], ending) }
+    }
+  }
+}
+
+test "the right mistake is named after any number of valid parts" (
+  parts: List<Part>,
+  ending: Ending,
+) {
+  valid = parts.filter(part => part.problem is none)
+  check(valid + parts, ending)
+  check(valid, ending)
+}
+
+test "the first brace that's left open is named, however braces are nested" {
+  var parts = List<Part>()
+  for _ in 0..7 { parts.push(each(Part.open, :close, :comma)) }
+  check(parts, :nothing)
+}
+
+test "a range is refused just when its ends are the wrong way round" {
+  chars = `!,-/9A[\]^az{é𝄞`.char_list()
+  first = each(chars)
+  last = each(chars)
+  text = `é[x\` + "{first}" + `-\` + "{last}]"
+  expect reported(text) == if first > last { (Problem.backward_range, 3) } else { none }
+}
