@@ -1,0 +1,103 @@
+// What a pattern means if its braces are written out, one alternative at a time. This is never
+// compiled, and has no forks or jumps. The package is proved to give the same answers.
+import ./grammar { Token }
+import ./segments { Segment }
+
+// A pattern with no braces left in it.
+pub type Plain = List<Segment>
+
+pub spec fn is_match(tokens: [Token], path: [Char]) -> Bool {
+  any plain in written_out(tokens, 0) { matches_from(plain, path, 0) }
+}
+
+// All the ways to go on from the token at `at` to the end of the pattern.
+pub spec fn written_out(tokens: [Token], at: Int) -> List<Plain> {
+  decreases (tokens.size - at, 0)
+
+  token = tokens.get(at) else return [[]]
+  match token {
+    :piece(segment) => written_out(tokens, at + 1).map(rest => [segment] + rest)
+    :open => alternatives(tokens, at + 1)
+    :comma => written_out(tokens, group_end(tokens, at + 1, 0))  // The others are left out.
+    :close => written_out(tokens, at + 1)
+  }
+}
+
+// All the ways to go on with the alternative that starts at `at`, or with one of those after it.
+pub spec fn alternatives(tokens: [Token], at: Int) -> List<Plain> {
+  require 0 <= at <= tokens.size
+  decreases (tokens.size - at, 1)
+
+  end = alternative_end(tokens, at, 0)
+  written_out(tokens, at)
+    + if tokens.get(end) == :comma { alternatives(tokens, end + 1) } else { [] }
+}
+
+// The index of the next comma or closing brace, once `depth` braces have been closed.
+pub spec fn alternative_end(tokens: [Token], at: Int, depth: Int) -> Int {
+  require 0 <= at <= tokens.size
+  decreases tokens.size - at
+  claim at <= result <= tokens.size
+
+  token = tokens.get(at) else return at
+  if depth == 0 and token is :comma | :close { return at }
+  alternative_end(tokens, at + 1, depth_after(token, depth))
+}
+
+// The index of the next closing brace, once `depth` others have been closed.
+pub spec fn group_end(tokens: [Token], at: Int, depth: Int) -> Int {
+  require 0 <= at <= tokens.size
+  decreases tokens.size - at
+  claim at <= result <= tokens.size
+
+  token = tokens.get(at) else return at
+  if depth == 0 and token is :close { return at }
+  group_end(tokens, at + 1, depth_after(token, depth))
+}
+
+spec fn depth_after(token: Token, depth: Int) -> Int {
+  match token {
+    :open => depth + 1
+    :close => depth - 1
+    :comma | :piece(_) => depth
+  }
+}
+
+// Whether a pattern with no braces matches the path from `position` on.
+pub spec fn matches_from(plain: Plain, path: [Char], position: Int) -> Bool {
+  require 0 <= position <= path.size
+  decreases (path.size - position, plain.size)
+
+  first = plain.first() else return position == path.size
+  rest = plain[1..]
+  if position < path.size
+      and stands_for(first, path[position])
+      and matches_from(
+        if first is :star | :double_star { plain } else { rest },
+        path,
+        position + 1,
+      ) {
+    return true
+  }
+
+  // Stars can stand for nothing, and at the start of a name, so can two stars and their slash.
+  if first is :star | :double_star and matches_from(rest, path, position) { return true }
+  first is :double_star
+    and rest.first() == :literal('/')
+    and (position == 0 or path[position - 1] == '/')
+    and matches_from(rest[1..], path, position)
+}
+
+// Whether this can be the character that a segment matches, or one of them.
+pub spec fn stands_for(segment: Segment, char: Char) -> Bool {
+  match segment {
+    :literal(expected) => char == expected
+    :any_char | :star => char != '/'
+    :double_star => true
+    :class(class) => {
+      is_listed = any range in class.ranges { range.first <= char <= range.last }
+      char != '/' and if class.is_negated { not is_listed } else { is_listed }
+    }
+    :fork(_) | :jump(_) => false
+  }
+}

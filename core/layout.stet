@@ -1,0 +1,173 @@
+// Which segments a pattern's tokens become, and why those match just what expansion.stet says.
+import ./expansion {
+  Plain, alternative_end, alternatives, group_end, matches_from, stands_for, written_out,
+}
+import ./grammar { Token }
+import ./meaning { fits, starts_name }
+import ./segments { Segment }
+
+// How many segments the first `count` tokens become.
+pub spec fn index_of(tokens: [Token], count: Int) -> Int {
+  claim result >= 0
+
+  if not (0 < count <= tokens.size) { return 0 }
+  index_of(tokens, count - 1) + match tokens[count - 1] {
+    :open | :piece(_) => 1
+    :comma => 2
+    :close => 0
+  }
+}
+
+pub proof fn indexes_rise(tokens: [Token], earlier: Int, later: Int) {
+  require 0 <= earlier <= later <= tokens.size
+
+  claim index_of(tokens, earlier) <= index_of(tokens, later)
+}
+
+// The segment is the fork at `index`, whose alternative is ended by the token at `end`.
+pub spec fn is_fork(segment: Segment?, index: Int, tokens: [Token], end: Int) -> Bool {
+  segment is some(:fork(target))
+    and target == 1 + if tokens.get(end) == :comma { index_of(tokens, end) } else { index }
+}
+
+// The segment is a jump to the token at `end`.
+pub spec fn is_jump(segment: Segment?, tokens: [Token], end: Int) -> Bool {
+  segment is some(:jump(target)) and target == index_of(tokens, end)
+}
+
+pub spec fn has_token(segments: [Segment], tokens: [Token], at: Int) -> Bool {
+  require 0 <= at < tokens.size
+
+  index = index_of(tokens, at)
+  end = alternative_end(tokens, at + 1, 0)
+  match tokens[at] {
+    :piece(segment) => segments.get(index) == segment and segment is not (:fork(_) | :jump(_))
+    :open => is_fork(segments.get(index), index, tokens, end)
+    :comma => is_jump(segments.get(index), tokens, group_end(tokens, at + 1, 0))
+      and is_fork(segments.get(index + 1), index + 1, tokens, end)
+    :close => true
+  }
+}
+
+pub spec fn is_layout_of(segments: [Segment], tokens: [Token]) -> Bool {
+  opaque
+
+  segments.size == index_of(tokens, tokens.size)
+    and every at in 0..tokens.size { has_token(segments, tokens, at) }
+}
+
+pub proof fn matches_as_written_out(segments: [Segment], tokens: [Token], path: [Char]) {
+  require is_layout_of(segments, tokens)
+
+  claim meaning.is_match(segments, path) == expansion.is_match(tokens, path)
+
+  token_fits(segments, tokens, 0, false, path, 0)
+}
+
+// `skips` is as in meaning.fits.
+spec fn any_fits(plains: [Plain], skips: Bool, path: [Char], position: Int) -> Bool {
+  opaque
+
+  require 0 <= position <= path.size
+
+  any plain in plains {
+    if skips {
+      plain.first() == :literal('/') and matches_from(plain[1..], path, position)
+    } else {
+      matches_from(plain, path, position)
+    }
+  }
+}
+
+proof fn token_fits(
+  segments: [Segment],
+  tokens: [Token],
+  at: Int,
+  skips: Bool,
+  path: [Char],
+  position: Int,
+) {
+  require is_layout_of(segments, tokens), 0 <= at <= tokens.size, 0 <= position <= path.size
+  decreases (path.size - position, tokens.size - at, 0)
+
+  claim fits(segments, index_of(tokens, at), skips, path, position)
+    == any_fits(written_out(tokens, at), skips, path, position)
+
+  if at == tokens.size { return }
+  prove has_token(segments, tokens, at) and segments.size == index_of(tokens, tokens.size)
+  indexes_rise(tokens, at + 1, tokens.size)
+  if tokens[at] is :piece(segment) {
+    piece_fits(segment, written_out(tokens, at + 1), skips, path, position)
+    token_fits(segments, tokens, at + 1, false, path, position)
+    token_fits(segments, tokens, at + 1, true, path, position)
+    if position < path.size {
+      token_fits(segments, tokens, at, false, path, position + 1)
+      token_fits(segments, tokens, at + 1, false, path, position + 1)
+    }
+  } else if tokens[at] is :open {
+    fork_fits(segments, tokens, at + 1, skips, path, position)
+  } else if tokens[at] is :comma {
+    end = group_end(tokens, at + 1, 0)
+    indexes_rise(tokens, at + 1, end)
+    indexes_rise(tokens, end, tokens.size)
+    token_fits(segments, tokens, end, skips, path, position)
+  } else {
+    token_fits(segments, tokens, at + 1, skips, path, position)
+  }
+}
+
+// The same, for the fork just before the alternative that starts at `at`.
+proof fn fork_fits(
+  segments: [Segment],
+  tokens: [Token],
+  at: Int,
+  skips: Bool,
+  path: [Char],
+  position: Int,
+) {
+  require is_layout_of(segments, tokens), 0 < at <= tokens.size, 0 <= position <= path.size
+  require tokens[at - 1] is :open | :comma
+  decreases (path.size - position, tokens.size - at, 1)
+
+  claim fits(segments, index_of(tokens, at) - 1, skips, path, position)
+    == any_fits(alternatives(tokens, at), skips, path, position)
+
+  prove has_token(segments, tokens, at - 1) and segments.size == index_of(tokens, tokens.size)
+
+  indexes_rise(tokens, at, tokens.size)
+  token_fits(segments, tokens, at, skips, path, position)
+  end = alternative_end(tokens, at, 0)
+  if tokens.get(end) == :comma {
+    indexes_rise(tokens, at, end)
+    indexes_rise(tokens, end + 1, tokens.size)
+    fork_fits(segments, tokens, end + 1, skips, path, position)
+    either_fits(written_out(tokens, at), alternatives(tokens, end + 1), skips, path, position)
+  }
+}
+
+proof fn either_fits(first: [Plain], second: [Plain], skips: Bool, path: [Char], position: Int) {
+  require 0 <= position <= path.size
+
+  claim any_fits(first + second, skips, path, position)
+    == (any_fits(first, skips, path, position) or any_fits(second, skips, path, position))
+}
+
+// Putting one segment before several patterns acts on all of them as it would on one.
+proof fn piece_fits(segment: Segment, rests: [Plain], skips: Bool, path: [Char], position: Int) {
+  require 0 <= position <= path.size
+
+  spec plains = rests.map(rest => [segment] + rest)
+  spec is_star = segment is :star | :double_star
+  claim any_fits(plains, skips, path, position)
+    == if skips {
+      segment == :literal('/') and any_fits(rests, false, path, position)
+    } else {
+      (position < path.size
+          and stands_for(segment, path[position])
+          and any_fits(if is_star { plains } else { rests }, false, path, position + 1))
+        or (is_star and any_fits(rests, false, path, position))
+        or (segment is :double_star
+          and starts_name(path, position)
+          and any_fits(rests, true, path, position))
+    }
+}
