@@ -1,9 +1,20 @@
 // Laws about several calls. This file is only here for its proofs.
+import ./core/expansion
+import ./core/grammar
 import ./core/meaning
 import ./core/mistake_lemmas { is_backward_range, is_open_brace, is_open_bracket, points_at_cause }
 import ./core/parser
 import ./core/text_lemmas
 import ./wildpath { Pattern }
+
+// From the text to the answer, braces match just what their alternatives would, written out.
+pub fn match_text(pattern: Str, path: Str) -> Bool {
+  claim if grammar.tokens_of(pattern.char_list()) returns tokens {
+    succeeds and result == expansion.is_match(tokens, path.char_list())
+  }
+
+  wildpath.parse(pattern).matches(path)
+}
 
 // An escaped name is always a valid pattern, which matches that name and no other.
 pub fn match_escaped(name: Str, path: Str) -> Bool {

@@ -14,6 +14,7 @@ must not panic
 import ./core/characters
 import ./core/errors
 import ./core/grammar
+import ./core/layout
 import ./core/matcher
 import ./core/meaning
 import ./core/parser
@@ -32,6 +33,9 @@ pub fn parse(text: Str) -> Pattern fails ParseError {
   claim terminates
   claim if succeeds { result.segments.size <= 2 * text.size }
   claim if grammar.tokens_of(text.char_list()) fails mistake { fails mistake } else { succeeds }
+  claim if succeeds {
+    layout.is_layout_of(result.segments, grammar.tokens_of(text.char_list()))
+  }
 
   Pattern { segments: parser.parse(text.char_list()) }
 }

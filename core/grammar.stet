@@ -22,6 +22,10 @@ pub spec fn tokens_from(text: [Char], at: Int, depth: Int, outermost: Size) -> [
     fails ParseError {
   require 0 <= at <= text.size <= max_size
   decreases text.size - at
+  claim if succeeds {
+    result.size <= text.size - at
+      and every token in result { token is not :piece(:fork(_) | :jump(_)) }
+  }
 
   if at == text.size {
     if depth > 0 {

@@ -2,13 +2,13 @@
 import ./expansion {
   Plain, alternative_end, alternatives, group_end, matches_from, stands_for, written_out,
 }
-import ./grammar { Token }
+import ./grammar { Token, max_size }
 import ./meaning { fits, starts_name }
 import ./segments { Segment }
 
 // How many segments the first `count` tokens become.
 pub spec fn index_of(tokens: [Token], count: Int) -> Int {
-  claim result >= 0
+  claim 0 <= result <= 2 * tokens.size and result <= 2 * max(count, 0)
 
   if not (0 < count <= tokens.size) { return 0 }
   index_of(tokens, count - 1) + match tokens[count - 1] {
@@ -56,8 +56,48 @@ pub spec fn is_layout_of(segments: [Segment], tokens: [Token]) -> Bool {
     and every at in 0..tokens.size { has_token(segments, tokens, at) }
 }
 
+pub spec fn can_lay_out(tokens: [Token]) -> Bool {
+  tokens.size <= max_size and every token in tokens { token is not :piece(:fork(_) | :jump(_)) }
+}
+
+// The segments that the parser has to produce.
+pub spec fn layout_of(tokens: [Token]) -> [Segment] {
+  opaque
+
+  require can_lay_out(tokens)
+  claim is_layout_of(result, tokens)
+
+  layout_up_to(tokens, tokens.size)
+}
+
+spec fn layout_up_to(tokens: [Token], count: Int) -> [Segment] {
+  require can_lay_out(tokens), 0 <= count <= tokens.size
+  claim result.size == index_of(tokens, count)
+  claim every at in 0..count { has_token(result, tokens, at) }
+
+  if count == 0 { return [] }
+  end = alternative_end(tokens, count, 0)
+  fork = Segment.fork(
+    if tokens.get(end) == :comma { index_of(tokens, end) + 1 } else { index_of(tokens, count) }
+  )
+  layout_up_to(tokens, count - 1) + match tokens[count - 1] {
+    :piece(segment) => [segment]
+    :open => [fork]
+    :comma => [Segment.jump(index_of(tokens, group_end(tokens, count, 0))), fork]
+    :close => []
+  }
+}
+
+pub proof fn lays_out_token(tokens: [Token], at: Int) {
+  require can_lay_out(tokens), 0 <= at < tokens.size
+
+  claim has_token(layout_of(tokens), tokens, at)
+}
+
 pub proof fn matches_as_written_out(segments: [Segment], tokens: [Token], path: [Char]) {
   require is_layout_of(segments, tokens)
+
+  about is_layout_of(segments, tokens), expansion.is_match(tokens, path)
 
   claim meaning.is_match(segments, path) == expansion.is_match(tokens, path)
 

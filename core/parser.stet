@@ -1,7 +1,11 @@
 // Turns a pattern's text into segments.
+part proofs/parser
+
 import ./characters { only_literals, read_char, read_class }
 import ./errors { ParseError }
-import ./grammar { piece_at, tokens_from, tokens_of }
+import ./expansion { alternative_end, group_end }
+import ./grammar { Token, piece_at, tokens_from, tokens_of }
+import ./layout { index_of, is_fork, is_jump, is_layout_of, layout_of }
 import ./segments { Segment, leads_forward }
 
 // A pair of braces that hasn't been closed yet. Its forks and jumps are filled in as their targets
@@ -32,9 +36,11 @@ pub fn parse(text: [Char]) -> List<Segment> fails ParseError {
   claim if only_literals(text) is some(literals) { succeeds and result == literals }
   claim if succeeds { adds_no_crossings(result, text) }
   claim if tokens_of(text) fails mistake { fails mistake } else { succeeds }
+  claim if succeeds { is_layout_of(result, tokens_of(text)) }
 
   var segments = List<Segment>(), groups = List<Group>(), at: Size = 0
   spec var outermost: Size = 0
+  spec var read = 0  // The number of tokens so far.
   while at < text.size {
     spec whole = tokens_of(text)
     spec unread = tokens_from(text, at, groups.size, outermost)
@@ -50,7 +56,13 @@ pub fn parse(text: [Char]) -> List<Segment> fails ParseError {
 
     invariant if groups.first() is some(group) { group.position == outermost }
     invariant if whole fails mistake { unread fails mistake } else { unread succeeds }
+    invariant if whole returns tokens {
+      is_laid_out(tokens, read, segments, groups)
+        and 0 <= read <= tokens.size
+        and unread == tokens[read..]
+    }
 
+    spec before = (segments, groups)
     if text[at] == '{' {
       spec outermost = if groups.is_empty() { at } else { outermost }
       groups.push(Group { position: at, fork: segments.size })
@@ -60,13 +72,19 @@ pub fn parse(text: [Char]) -> List<Segment> fails ParseError {
       start_alternative(edit segments, edit group)
       at += 1
     } else if text[at] == '}' and groups.pop() is some(group) {
-      for exit in group.exits { segments[exit] = :jump(segments.size) }
+      end_group(edit segments, group)
       at += 1
     } else {
       (segment, end) = read_segment(text, at)
       segments.push(segment)
       at = end
     }
+
+    proof if tokens_of(text) returns tokens {
+      keeps_layout(tokens, read, before.0, before.1, segments, groups)
+    }
+
+    spec read += 1
   }
 
   if groups.first() is some(group) {
@@ -85,6 +103,18 @@ fn start_alternative(edit segments: List<Segment>, edit group: Group) {
   segments[group.fork] = :fork(segments.size)
   group.fork = segments.size
   segments.push(:fork(segments.size + 1))
+}
+
+// Points the jumps that end a group's alternatives at whatever comes after it.
+fn end_group(edit segments: List<Segment>, group: Group) {
+  proved require group.is_within(segments.size)
+  claim ends_group(old segments, group.exits, segments)
+
+  for done, exit in group.exits {
+    invariant ends_group(old segments, group.exits[..done], segments)
+
+    segments[exit] = :jump(segments.size)
+  }
 }
 
 // Returns the segment that starts at `at`, and the position after it.
