@@ -219,6 +219,15 @@ test skips {
   `{a/b,c}/*`, "a/c"      => true
 }
 
+// A class that nothing can match isn't noticed until the walker has come to it.
+test skips {
+  "a/[/]", "a"                 => false
+  "a/[/]", "b"                 => true
+  "a/[/]/*", "a/b"             => true
+  `{a/[/],b/c}`, "a"           => false
+  "a/[!\u{0}-\u{10ffff}]", "a" => false
+}
+
 test "a folder gets the same answer with and without its final slash" {
   pattern = parse(each("", "src/*", "./src/*", "../*", "/*", "*/*", "?/é/**", `{.,src}//*`))
   names = ["", ".", "..", "src", "é"]
@@ -246,6 +255,8 @@ test base_of {
   `{src/a/*,src/b/*}`  => "src/"
   `{/etc/*,/var/*}`    => "/"
   `a{,/b/*}`           => ""
+  "[a]/b"              => ""
+  `{a/[/],b/c}`        => ""
 }
 
 test escape {

@@ -2,7 +2,8 @@
 // It never backtracks, and visits each state at most once for each character.
 part proofs/matcher
 
-import ./meaning { fits, is_match, starts_name }
+import ./grammar { max_size }
+import ./meaning { fits, has_match_after, has_no_empty_class, is_match, starts_name }
 import ./segments { Segment, leads_forward, separator }
 import ./states { State, StateSet }
 
@@ -22,7 +23,18 @@ pub fn rules_out(segments: [Segment], prefix: [Char]) -> Bool {
     if result and prefix.is_prefix_of(path) { not is_match(segments, path) }
   }
 
-  states_after(segments, prefix).members.is_empty()
+  claim if not result and has_no_empty_class(segments) and prefix.size + segments.size <= max_size {
+    has_match_after(segments, prefix)
+  }
+
+  states = states_after(segments, prefix)
+  proof if states.members.first() is some(state)
+      and has_no_empty_class(segments)
+      and prefix.size + segments.size <= max_size {
+    meaning.only_empty_classes_block(segments, state.at, prefix)
+  }
+
+  states.members.is_empty()
 }
 
 // Returns the characters that every matching path begins with, up to the first wildcard or the
@@ -87,6 +99,7 @@ fn required_char(segments: [Segment], states: [State]) -> Char? {
 fn first_states(segments: [Segment]) -> StateSet {
   proved require leads_forward(segments)
   claim belongs(segments, result) and is_closed(segments, result.members, true)
+  claim is_led_by_plain_state(result.members)
   claim every path: List<Char> {
     any_fits(segments, result.members, path, 0) == is_match(segments, path)
   }
@@ -102,6 +115,7 @@ fn states_after(segments: [Segment], text: [Char]) -> StateSet {
   proved require leads_forward(segments)
   claim belongs(segments, result)
     and is_closed(segments, result.members, starts_name(text, text.size))
+  claim is_led_by_plain_state(result.members)
   claim every path: List<Char> {
     if text.is_prefix_of(path) {
       any_fits(segments, result.members, path, text.size) == is_match(segments, path)
@@ -111,6 +125,7 @@ fn states_after(segments: [Segment], text: [Char]) -> StateSet {
   var current = first_states(segments), next = StateSet.new(segments.size)
   for position, char in text {
     invariant is_closed(segments, current.members, starts_name(text, position))
+    invariant is_led_by_plain_state(current.members)
     invariant every path: List<Char> {
       if text.is_prefix_of(path) {
         any_fits(segments, current.members, path, position) == is_match(segments, path)
@@ -130,6 +145,7 @@ fn advance(segments: [Segment], current: StateSet, char: Char, edit next: StateS
   proved require leads_forward(segments), belongs(segments, current), next.is_for(segments.size)
   claim belongs(segments, next) and is_closed(segments, next.members, char == separator)
   claim is_one_char_on(segments, current.members, char, next.members)
+  claim is_led_by_plain_state(next.members)
 
   next.clear()
   for state in current.members {
@@ -161,6 +177,7 @@ fn add_free_moves(segments: [Segment], edit states: StateSet, at_name_start: Boo
   proved require leads_forward(segments), belongs(segments, states)
   claim belongs(segments, states) and is_closed(segments, states.members, at_name_start)
   claim same_matches(segments, old states.members, states.members, at_name_start)
+  claim states.members.first() == (old states.members).first()
 
   // This runs after each character, so it limits the states to follow, whatever the braces are.
   claim states.members.size <= 2 * (segments.size + 1)

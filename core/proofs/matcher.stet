@@ -140,3 +140,8 @@ spec fn reads_only(segments: [Segment], state: State, char: Char) -> Bool {
   state.at < segments.size
     and (segments[state.at] is :fork(_) | :jump(_) or segments[state.at] == :literal(char))
 }
+
+// The first state, if there is one, isn't waiting for a separator that might never come.
+spec fn is_led_by_plain_state(states: [State]) -> Bool {
+  if states.first() is some(state) { not state.skips_separator }
+}
