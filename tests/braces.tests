@@ -1,0 +1,114 @@
+// Compares a pattern with its alternatives written out as text, on the tokens that could be taken
+// for part of the braces around them. model.tests has the stars and slashes.
+import wildpath
+
+const alphabet = `a/,{}\*é𝄞`.char_list()
+
+// `members` holds the characters of the alphabet that the token matches.
+table Token      | text: Str      | members: Str {
+  a              | `a`            | `a`
+  slash          | `/`            | `/`
+  two_bytes      | `é`            | `é`
+  four_bytes     | `𝄞`            | `𝄞`
+  escaped_comma  | `\,`           | `,`
+  escaped_open   | `\{`           | `{`
+  escaped_close  | `\}`           | `}`
+  escaped_escape | `\\`           | `\`
+  escaped_star   | `\*`           | `*`
+  escaped_wide   | `\é`           | `é`
+  comma_class    | `[,]`          | `,`
+  open_class     | `[{é]`         | `{é`
+  close_class    | `[]}]`         | `}`
+  braces_class   | `[{a,}]`       | `{a,}`
+  escaped_class  | `[\],\\]`      | `,\`
+  negated_class  | `[!,}𝄞]`       | `a{\*é`
+  wide_range     | `[}-𝄞]`        | `}é𝄞`
+  named_class    | `[[:alpha:],]` | `a,`
+  any_char       | `?`            | `a,{}\*é𝄞`
+}
+
+type Piece = token(Token) | braces(List<Piece>, List<List<Piece>>)
+type Tokens = List<Token>
+
+fn written(pieces: [Piece]) -> Text {
+  var text = ""
+  for piece in pieces {
+    match piece {
+      :token(token) => text.add(token.text)
+      :braces(first, others) => {
+        text.add("\{{written(first)}")
+        for other in others { text.add(",{written(other)}") }
+        text.add("}")
+      }
+    }
+  }
+
+  text
+}
+
+fn expanded(pieces: [Piece]) -> List<Tokens> {
+  [piece, ..] = pieces else return [[]]
+  heads: List<Tokens> = match piece {
+    :token(token) => [[token]]
+    :braces(first, others) => expanded(first) + others.flat_map(other => expanded(other))
+  }
+
+  tails = expanded(pieces[1..])
+  heads.flat_map(head => tails.map(tail => head + tail))
+}
+
+fn model_matches(tokens: [Token], path: [Char]) -> Bool {
+  if tokens.size != path.size { return false }
+  for at, token in tokens {
+    if not token.members.char_list().has(path[at]) { return false }
+  }
+
+  true
+}
+
+// A path that matches, and all that differ from it by one character that's changed, added or left
+// out.
+fn paths_near(tokens: [Token]) -> List<List<Char>> {
+  sample = tokens.map(token => token.members.char_list()[0])
+  var paths = List<List<Char>>()
+  for at in 0..=sample.size {
+    for char in alphabet { paths.push(sample[..at] + [char] + sample[at..]) }
+    if at == sample.size { break }
+    for char in alphabet { paths.push(sample[..at] + [char] + sample[at + 1..]) }
+    paths.push(sample[..at] + sample[at + 1..])
+  }
+
+  paths + [sample]
+}
+
+fn check(pieces: [Piece]) {
+  pattern = wildpath.parse(written(pieces))
+  expansions = expanded(pieces)
+  plain = expansions.map(tokens => wildpath.parse(tokens.map(token => token.text).join("")))
+  for chars in expansions.flat_map(tokens => paths_near(tokens)) {
+    path = Text.from_chars(chars)
+    is_match = expansions.any(tokens => model_matches(tokens, chars))
+    expect (path, pattern.matches(path)) == (path, is_match)
+    expect (path, plain.any(alternative => alternative.matches(path))) == (path, is_match)
+  }
+}
+
+test "any two tokens keep their meaning before, inside and after braces" {
+  first = Piece.token(each(Token.all))
+  second = Piece.token(each(Token.all))
+  check([first, :braces([second], [[]])])
+  check([:braces([first], [[second]])])
+  check([:braces([], [[first]]), second])
+  check([:braces([:braces([first], [[second]]), first], [[second], []])])
+}
+
+// Writing braces out takes exponential time, so the patterns are short.
+type Pieces = List<Piece> where written(it).size <= 60
+
+test "generated braces match what their alternatives do" (pieces: Pieces) { check(pieces) }
+
+test "a comma or a closing brace is an ordinary character once the braces have closed" {
+  pattern = wildpath.parse(`,}{a,{é}},}`)
+  expect pattern.matches(",}a,}") and pattern.matches(",}é,}")
+  expect not pattern.matches(each(",}a", ",}", ",}a}", "a"))
+}
