@@ -1,12 +1,17 @@
-// Runs large and hostile inputs through a built program, and prints how long each one took. Any of
-// them would take hours if braces were expanded, or if matching or parsing backtracked.
+// Runs large and hostile inputs through a built program, each with a limit on its CPU time. Most
+// would take hours if braces were expanded, or if matching or parsing backtracked. The limits are
+// ten times what a run takes or more, and growth.stet is the finer check.
+import tasks
 import wildpath
 
 data WrongAnswer { name: Text }
 
-fn check(name: Str, is_right: fn() -> Bool fails wildpath.ParseError) {
+fn check(name: Str, limit: Duration, is_right: concurrent fn() -> Bool fails wildpath.ParseError) {
   start = Clock.monotonic()
-  if not is_right() { fail WrongAnswer { name } }
+  if not tasks.isolated(limits: tasks.Limits { cpu: :total(limit) }, is_right) {
+    fail WrongAnswer { name }
+  }
+
   Console.print("{name}: {Clock.monotonic() - start}")
 }
 
@@ -15,34 +20,34 @@ fn main() {
     "src/components/group{n % 100}/widgets/icon_{n}.{["png", "svg", "ts", "css"][n % 4]}"
   })
 
-  check("100,000 ordinary paths", () => {
+  check("100,000 ordinary paths", 5s, () => {
     pattern = wildpath.parse(`src/**/*.{png,svg}`)
     paths.count(path => pattern.matches(path)) == 50_000
   })
 
-  check("10,000 alternatives against 1,000 paths", () => {
+  check("10,000 alternatives against 1,000 paths", 3m, () => {
     names = paths[..10_000].map(path => wildpath.escape(path))
     pattern = wildpath.parse("\{{names.join(",")}}")
     pattern.base() == "src/components/"
       and paths[9_900..10_900].count(path => pattern.matches(path)) == 100
   })
 
-  check("2^2000 combinations against 4,096 characters", () => {
+  check("2^2000 combinations against 4,096 characters", 30s, () => {
     pattern = wildpath.parse(`{*a,**/}`.repeat(2000) + "b")
     path = "a".repeat(4096)
     not pattern.matches(path) and pattern.matches(path + "b") and not pattern.can_skip(path)
   })
 
-  check("a million nested braces", () => {
+  check("a million nested braces", 5s, () => {
     pattern = wildpath.parse(`{`.repeat(1_000_000) + "a/b" + "}".repeat(1_000_000))
     pattern.matches("a/b") and pattern.base() == "a/" and pattern.can_skip("b")
   })
 
-  check("a class with a million unfinished names", () => {
+  check("a class with a million unfinished names", 5s, () => {
     wildpath.parse("[" + "[:a".repeat(1_000_000) + "]").matches(":")
   })
 
-  check("an escaped name of a million characters", () => {
+  check("an escaped name of a million characters", 5s, () => {
     name = `[*]/{?,\}é`.repeat(100_000)
     pattern = wildpath.parse(wildpath.escape(name))
     pattern.matches(name) and pattern.base().size == name.size - `{?,\}é`.size

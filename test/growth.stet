@@ -1,0 +1,86 @@
+// Checks that time grows only in proportion to the pattern's length, and to the path's. Each job is
+// timed on one long input and on many short ones of the same total length. Comparing the two, in
+// CPU time, gives the same verdict on a slow machine or a busy one.
+import tasks
+import unix
+import wildpath
+
+// A job whose time grew with the square of its input would take this many times as long.
+const scale = 32
+
+// This leaves room for a long input to miss the processor's caches.
+const allowed_ratio = 4
+
+// The pattern is `start`, many of `opening`, `middle`, and as many of `closing`. It's made to keep
+// every part of itself in play on any path, and ends with a ! so that it never matches.
+table Shape         | start: Str | opening: Str    | middle: Str | closing: Str {
+  combinations      | "**"       | `{*a,**/,}`     | ""          | ""
+  folders           | ""         | "**/"           | ""          | ""
+  stars             | "**"       | `{}*`           | ""          | ""
+  empty_choices     | "**"       | `{,,}`          | ""          | ""
+  alternatives      | `**{`      | "aé/a,"         | "}"         | ""
+  nested_at_the_end | "**"       | `{a,`           | "*"         | "}"
+  nested_in_front   | "**"       | `{`             | "*"         | ",a}"
+  wide_class        | "**["      | "x-z[:a"        | "x]"        | ""
+  many_classes      | `**{`      | "[![:upper:]]," | "}"         | ""
+}
+
+fn Shape.text(self, count: Size) -> Text {
+  "{@start}{@opening.repeat(count)}{@middle}{@closing.repeat(count)}!"
+}
+
+fn path_of(count: Size) -> Text { "aé/a".repeat(count) }
+
+data TooSlow { name: Text, short_micros: Int, long_micros: Int }
+data WrongAnswer { name: Text }
+
+fn micros(name: Str, runs: Int, job: fn() -> Bool fails wildpath.ParseError) -> Int {
+  start = unix.Process.read_clock(:thread)
+  for _ in 0..runs {
+    if not job() { fail WrongAnswer { name } }
+  }
+
+  (unix.Process.read_clock(:thread) - start) / 1000
+}
+
+// The job gets 0 for the short input and 1 for the long one, and returns whether its answer is
+// right.
+fn check(name: Str, job: fn(Size) -> Bool fails wildpath.ParseError) {
+  // A disturbance can only add time, so the best of a few tries is the truest.
+  var short_micros = Int.max_value(), long_micros = Int.max_value()
+  for _ in 0..5 {
+    short_micros = min(short_micros, micros(name, scale, () => job(0)))
+    long_micros = min(long_micros, micros(name, 1, () => job(1)))
+  }
+
+  Console.print("{name}: {short_micros} µs short, {long_micros} µs long")
+  if long_micros > allowed_ratio * short_micros { fail TooSlow { name, short_micros, long_micros } }
+}
+
+fn check_shape(shape: Shape) {
+  texts = [shape.text(200), shape.text(200 * scale)]
+  check("parse {shape}", size => wildpath.parse(texts[size]).base() == "")
+
+  patterns = [wildpath.parse(shape.text(50)), wildpath.parse(shape.text(50 * scale))]
+  paths = [path_of(16), path_of(16 * scale)]
+  check("match {shape}, by pattern", size => not patterns[size].matches(paths[0]))
+  check("match {shape}, by path", size => not patterns[0].matches(paths[size]))
+  check("skip {shape}, by pattern", size => not patterns[size].can_skip(paths[0]))
+  check("skip {shape}, by folder", size => not patterns[0].can_skip(paths[size]))
+}
+
+fn check_names() {
+  names = [`[*]/{?,\}é`.repeat(200), `[*]/{?,\}é`.repeat(200 * scale)]
+  check("escape", size => wildpath.escape(names[size]).size > names[size].size)
+
+  patterns = names.map(name => wildpath.parse(wildpath.escape(name)))
+  check("base of a long name", size => patterns[size].base().ends_with("[*]/"))
+}
+
+fn main() {
+  // If braces were expanded, or matching backtracked, even a short input would never finish.
+  tasks.isolated(limits: tasks.Limits { cpu: :total(2m) }, () => {
+    for shape in Shape.all { check_shape(shape) }
+    check_names()
+  })
+}
