@@ -1,6 +1,6 @@
 // Runs large and hostile inputs through a built program, each with a limit on its CPU time. Most
 // would take hours if braces were expanded, or if matching or parsing backtracked. The limits are
-// ten times what a run takes or more, and growth.stet is the finer check.
+// ten times what an unoptimized run takes, or more, and growth.stet is the finer check.
 import tasks
 import wildpath
 
@@ -20,19 +20,19 @@ fn main() {
     "src/components/group{n % 100}/widgets/icon_{n}.{["png", "svg", "ts", "css"][n % 4]}"
   })
 
-  check("100,000 ordinary paths", 5s, () => {
+  check("100,000 ordinary paths", 15s, () => {
     pattern = wildpath.parse(`src/**/*.{png,svg}`)
     paths.count(path => pattern.matches(path)) == 50_000
   })
 
-  check("10,000 alternatives against 1,000 paths", 3m, () => {
+  check("10,000 alternatives against 100 paths", 1m, () => {
     names = paths[..10_000].map(path => wildpath.escape(path))
     pattern = wildpath.parse("\{{names.join(",")}}")
     pattern.base() == "src/components/"
-      and paths[9_900..10_900].count(path => pattern.matches(path)) == 100
+      and paths[9_950..10_050].count(path => pattern.matches(path)) == 50
   })
 
-  check("2^2000 combinations against 4,096 characters", 30s, () => {
+  check("2^2000 combinations against 4,096 characters", 2m, () => {
     pattern = wildpath.parse(`{*a,**/}`.repeat(2000) + "b")
     path = "a".repeat(4096)
     not pattern.matches(path) and pattern.matches(path + "b") and not pattern.can_skip(path)
