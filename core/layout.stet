@@ -18,12 +18,6 @@ pub spec fn index_of(tokens: [Token], count: Int) -> Int {
   }
 }
 
-pub proof fn indexes_rise(tokens: [Token], earlier: Int, later: Int) {
-  require 0 <= earlier <= later <= tokens.size
-
-  claim index_of(tokens, earlier) <= index_of(tokens, later)
-}
-
 // The segment is the fork at `index`, whose alternative is ended by the token at `end`.
 pub spec fn is_fork(segment: Segment?, index: Int, tokens: [Token], end: Int) -> Bool {
   segment is some(:fork(target))
@@ -35,6 +29,7 @@ pub spec fn is_jump(segment: Segment?, tokens: [Token], end: Int) -> Bool {
   segment is some(:jump(target)) and target == index_of(tokens, end)
 }
 
+// The token at `at` has become the right segments, in the right place.
 pub spec fn has_token(segments: [Segment], tokens: [Token], at: Int) -> Bool {
   require 0 <= at < tokens.size
 
@@ -134,8 +129,6 @@ proof fn token_fits(
     == any_fits(written_out(tokens, at), skips, path, position)
 
   if at == tokens.size { return }
-  prove has_token(segments, tokens, at) and segments.size == index_of(tokens, tokens.size)
-  indexes_rise(tokens, at + 1, tokens.size)
   if tokens[at] is :piece(segment) {
     piece_fits(segment, written_out(tokens, at + 1), skips, path, position)
     token_fits(segments, tokens, at + 1, false, path, position)
@@ -148,8 +141,6 @@ proof fn token_fits(
     fork_fits(segments, tokens, at + 1, skips, path, position)
   } else if tokens[at] is :comma {
     end = group_end(tokens, at + 1, 0)
-    indexes_rise(tokens, at + 1, end)
-    indexes_rise(tokens, end, tokens.size)
     token_fits(segments, tokens, end, skips, path, position)
   } else {
     token_fits(segments, tokens, at + 1, skips, path, position)
@@ -172,24 +163,9 @@ proof fn fork_fits(
   claim fits(segments, index_of(tokens, at) - 1, skips, path, position)
     == any_fits(alternatives(tokens, at), skips, path, position)
 
-  prove has_token(segments, tokens, at - 1) and segments.size == index_of(tokens, tokens.size)
-
-  indexes_rise(tokens, at, tokens.size)
   token_fits(segments, tokens, at, skips, path, position)
   end = alternative_end(tokens, at, 0)
-  if tokens.get(end) == :comma {
-    indexes_rise(tokens, at, end)
-    indexes_rise(tokens, end + 1, tokens.size)
-    fork_fits(segments, tokens, end + 1, skips, path, position)
-    either_fits(written_out(tokens, at), alternatives(tokens, end + 1), skips, path, position)
-  }
-}
-
-proof fn either_fits(first: [Plain], second: [Plain], skips: Bool, path: [Char], position: Int) {
-  require 0 <= position <= path.size
-
-  claim any_fits(first + second, skips, path, position)
-    == (any_fits(first, skips, path, position) or any_fits(second, skips, path, position))
+  if tokens.get(end) == :comma { fork_fits(segments, tokens, end + 1, skips, path, position) }
 }
 
 // Putting one segment before several patterns acts on all of them as it would on one.

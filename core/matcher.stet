@@ -125,7 +125,6 @@ fn states_after(segments: [Segment], text: [Char]) -> StateSet {
   var current = first_states(segments), next = StateSet.new(segments.size)
   for position, char in text {
     invariant is_closed(segments, current.members, starts_name(text, position))
-    invariant is_led_by_plain_state(current.members)
     invariant every path: List<Char> {
       if text.is_prefix_of(path) {
         any_fits(segments, current.members, path, position) == is_match(segments, path)

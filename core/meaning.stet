@@ -68,9 +68,8 @@ pub proof fn only_empty_classes_block(segments: [Segment], at: Int, prefix: [Cha
 
   claim can_finish(segments, at, prefix)
 
-  if at == segments.size {
-    prove fits(segments, at, false, prefix, prefix.size)
-  } else if segments[at] is :jump(target) {
+  if at == segments.size { return }
+  if segments[at] is :jump(target) {
     only_empty_classes_block(segments, target, prefix)
   } else if segments[at] is :literal(char) {
     only_empty_classes_block(segments, at + 1, prefix + [char])

@@ -17,7 +17,7 @@ pub spec fn is_open_brace(text: [Char], at: Int) -> Bool {
     and every later in at..text.size { text[later] is not ('}' | ']') }
 }
 
-// The first class starts just before `at`, with a range such as z-a, and nothing above is escaped.
+// The first class starts just before `at`, with a range such as z-a, with no escape before it.
 pub spec fn is_backward_range(text: [Char], at: Int) -> Bool {
   1 <= at
     and at + 2 < text.size

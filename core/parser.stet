@@ -45,6 +45,7 @@ pub fn parse(text: [Char]) -> List<Segment> fails ParseError {
     spec whole = tokens_of(text)
     spec unread = tokens_from(text, at, groups.size, outermost)
 
+    // This holds even of the forks and jumps that haven't been filled in.
     invariant leads_forward(segments)
     invariant every group in groups { group.is_within(segments.size) }
     invariant at <= text.size and segments.size <= 2 * at
@@ -110,11 +111,7 @@ fn end_group(edit segments: List<Segment>, group: Group) {
   proved require group.is_within(segments.size)
   claim ends_group(old segments, group.exits, segments)
 
-  for done, exit in group.exits {
-    invariant ends_group(old segments, group.exits[..done], segments)
-
-    segments[exit] = :jump(segments.size)
-  }
+  for exit in group.exits { segments[exit] = :jump(segments.size) }
 }
 
 // Returns the segment that starts at `at`, and the position after it.

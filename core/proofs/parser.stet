@@ -45,7 +45,6 @@ proof fn keeps_layout(
   claim is_laid_out(tokens, read + 1, segments, groups)
 
   layout.lays_out_token(tokens, read)
-  cases tokens[read]
 }
 
 // What reading one token does to the segments and the open groups.
