@@ -33,8 +33,11 @@
 - A `]` or `}` that closes nothing, a comma outside braces and a leading `!` are ordinary characters.
 - Braces need no comma, and have no ranges: `{a}` matches `a`, and `{1..3}` matches `1..3`.
 - A final backslash and an unknown class name are mistakes too.
-- One mistake is reported. A range's position is that of its first character. An unclosed brace is
-  reported only if there's no other mistake, and if several are open, it's the first.
+- One mistake is reported, the first that's found from the left. So one inside a class comes before
+  that class's missing `]`, as in `[z-a`. A range's position is that of its first character. An
+  unclosed brace is reported only if there's no other mistake, and if several are open, it's the first.
+- A class name is `[:`, any ASCII letters and `:]`. Anything less, as in `[[:a]`, is ordinary members.
+  A name can't end a range, so the range in `[z-[:alpha:]]` ends at the second `[`, and is backward.
 - The base stops at the first wildcard or class, even one such as `[a]`, or where alternatives
   differ. For a pattern that's just a path, it's that path's folder.
 - `can_skip` takes a folder with or without its final slash, and never skips "", "." or "./". The

@@ -51,22 +51,44 @@ but does match `src/../secret`: resolve a path first if a match grants access to
 
 A match takes about 2 µs for an ordinary pattern and path. There's no limit on either's size, and
 the time can grow with the product of the two, so set your own limit if strangers supply them.
+`base` follows the pattern against its own fixed start, so its time can grow with the square of the
+pattern's length: a hostile pattern of 40 KB takes about 2 s.
+
+`can_skip` enters a folder if a path that's spelled below it could match, even one that no disk
+holds, such as `a//b`. It also enters the top, and it doesn't look ahead for a class that no
+character can match, so `a/[/]` matches nothing and yet doesn't skip "a". `base` stops at any class,
+so for `[a]/b` it's empty. These can cost a walker time, but never a file.
 
 ## What's proved
-- **Only two stars cross folders.** If a pattern has no `**`, a path that matches it has no more
-  slashes than the pattern does.
-- **A folder that can be skipped holds no path that matches.**
+- **Only two stars cross folders.** A single star, a `?` and a class never match a separator. If a
+  pattern has no `**`, a path that matches it has no more slashes than the pattern does.
+- **A folder that can be skipped holds no path that matches.** Its final slash makes no difference,
+  and "", "." and "./" are never skipped.
+- **Any other folder that isn't skipped has a matching path below it,** or spelled as itself with a
+  final slash. This stops at patterns that have a class, such as `[/]`, that no character can match.
 - **Every path that matches begins with the base.**
 - **An escaped name always parses, and matches that name and no other.**
+- **Braces match just what their alternatives would, written out.** This goes from the pattern's
+  text, as core/grammar.stet reads it, to the answer, as core/expansion.stet defines it.
 - **Braces aren't expanded.** A pattern has at most two segments for each byte of its text, and after
   each character of a path, the matcher holds at most two states for each segment and two for the end.
-- **`matches` gives the answers of a plain definition** (core/meaning.stet) for the parsed segments.
-  There, a single star, a `?` and a class never match a separator.
+- **`parse` refuses just the patterns that core/grammar.stet does,** with the same mistake and position.
+  These are proved too, and would catch a slip in that grammar:
+  - A `[` with no `]` after it is always refused, and so is a `{` with no `}` or `]` after it, unless
+    a backslash comes just before.
+  - If the first class begins with a backward range such as `z-a`, and there's no backslash up to
+    its end, that range is reported.
+  - A reported position holds what the mistake names: a `[`, a `{`, a `[:`, a final backslash, or a
+    range whose ends are the wrong way round.
 - **No pattern or path causes a panic,** and every call ends.
 
 ## What's only tested
-- That the parser turns classes, braces and stars into the right segments. Generated patterns are
-  compared with a model that expands every brace, and simple ones with Stet's glob library.
-- Which characters a class holds, and which mistake is reported at which position.
-- That `can_skip` skips all that it could, and that `base` is as deep as it could be.
-- The time that each call takes. test/large.stet tries large and hostile inputs.
+- That the grammar and the definition of matching say what this page does. Generated patterns are
+  compared with models that expand every brace, and simple ones with Stet's glob library. Mistakes
+  are planted among valid parts, to see that the right one is named.
+- Which characters a named class such as `[:digit:]` holds, since the grammar shares that table.
+- That `base` ends with a slash, and is as deep as it could be up to the first wildcard or class.
+- That an escaped name can be an alternative in braces.
+- The time that each call takes. test/growth.stet checks, on nine hostile kinds of pattern, that it
+  grows only in proportion to the pattern's length and to the path's, apart from the case of `base`
+  above. test/large.stet runs large inputs with limits on their time.
