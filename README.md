@@ -76,8 +76,8 @@ so for `[a]/b` it's empty. These can cost a walker time, but never a file.
   These are proved too, and would catch a slip in that grammar:
   - A `[` with no `]` after it is always refused, and so is a `{` with no `}` or `]` after it, unless
     a backslash comes just before.
-  - If the first class begins with a backward range such as `z-a`, and there's no backslash up to
-    its end, that range is reported.
+  - If a backward range such as `z-a` comes straight after the first `[`, and there's no backslash
+    up to its end, that range is reported.
   - A reported position holds what the mistake names: a `[`, a `{`, a `[:`, a final backslash, or a
     range whose ends are the wrong way round.
 - **No pattern or path causes a panic,** and every call ends.
