@@ -102,10 +102,26 @@ test "any two tokens keep their meaning before, inside and after braces" {
   check([:braces([:braces([first], [[second]]), first], [[second], []])])
 }
 
-// Writing braces out takes exponential time, so the patterns are short.
-type Pieces = List<Piece> where written(it).size <= 60
+fn combinations(pieces: [Piece]) -> Int {
+  var count = 1
+  for piece in pieces {
+    :braces(first, others) = piece else continue
+    count *= combinations(first) + others.sum(other => combinations(other))
+  }
+
+  count
+}
+
+// `check` tries each combination on the paths of every other, so there can't be many.
+type Pieces = List<Piece> where written(it).size <= 60 and combinations(it) <= 48
 
 test "generated braces match what their alternatives do" (pieces: Pieces) { check(pieces) }
+
+test "millions of empty combinations match only the empty path" {
+  pattern = wildpath.parse(`{,,,}`.repeat(11))
+  expect pattern.matches("")
+  expect not pattern.matches("{each(alphabet)}")
+}
 
 test "a comma or a closing brace is an ordinary character once the braces have closed" {
   pattern = wildpath.parse(`,}{a,{é}},}`)
