@@ -38,6 +38,10 @@ fn main() {
     not pattern.matches(path) and pattern.matches(path + "b") and not pattern.can_skip(path)
   })
 
+  check("the base of 20,000 optional characters", 15s, () => {
+    wildpath.parse("src/" + `{,a}`.repeat(20_000) + "a".repeat(80_000) + "/*").base() == "src/"
+  })
+
   check("a million nested braces", 5s, () => {
     pattern = wildpath.parse(`{`.repeat(1_000_000) + "a/b" + "}".repeat(1_000_000))
     pattern.matches("a/b") and pattern.base() == "a/" and pattern.can_skip("b")
