@@ -69,6 +69,30 @@ fn check_shape(shape: Shape) {
   check("skip {shape}, by folder", size => not patterns[0].can_skip(paths[size]))
 }
 
+type Nesting = side_by_side | in_first | in_second
+
+// It has no wildcards, and its alternatives differ only in length, so `base` can't stop early.
+fn fixed_text(nesting: Nesting, first: Str, second: Str, count: Size) -> Text {
+  braces = match nesting {
+    :side_by_side => "\{{first},{second}}".repeat(count)
+    :in_first => "\{{first}".repeat(count) + ",{second}}".repeat(count)
+    :in_second => "\{{first},{second}".repeat(count) + "}".repeat(count)
+  }
+
+  "src/{braces}{"a".repeat(4 * count)}"
+}
+
+fn check_bases(nesting: Nesting) {
+  alternatives = ["", "a", "aa"]
+  for first in alternatives {
+    for second in alternatives {
+      texts = [100, 100 * scale].map(count => fixed_text(nesting, first, second, count))
+      patterns = texts.map(text => wildpath.parse(text))
+      check("base of \{{first},{second}} {nesting}", size => patterns[size].base() == "src/")
+    }
+  }
+}
+
 fn check_names() {
   names = [`[*]/{?,\}é`.repeat(200), `[*]/{?,\}é`.repeat(200 * scale)]
   check("escape", size => wildpath.escape(names[size]).size > names[size].size)
@@ -81,6 +105,7 @@ fn main() {
   // If braces were expanded, or matching backtracked, even a short input would never finish.
   tasks.isolated(limits: tasks.Limits { cpu: :total(2m) }, () => {
     for shape in Shape.all { check_shape(shape) }
+    for nesting in Nesting.all { check_bases(nesting) }
     check_names()
   })
 }
