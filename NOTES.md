@@ -39,6 +39,7 @@
 - A class name is `[:`, any ASCII letters and `:]`. Anything less, as in `[[:a]`, is ordinary members.
   A name can't end a range, so the range in `[z-[:alpha:]]` ends at the second `[`, and is backward.
 - The base stops at the first wildcard or class, even one such as `[a]`, or where alternatives
-  differ. For a pattern that's just a path, it's that path's folder.
+  differ. For a pattern that's just a path, it's that path's folder. Past its first 64 characters,
+  it may also stop after alternatives that differ only in length, as in `{,a/}a/a/…`, to save time.
 - `can_skip` takes a folder with or without its final slash, and never skips "", "." or "./". The
   root, "/", is a folder like any other, and isn't "" with a final slash.

@@ -51,13 +51,12 @@ but does match `src/../secret`: resolve a path first if a match grants access to
 
 A match takes about 2 µs for an ordinary pattern and path. There's no limit on either's size, and
 the time can grow with the product of the two, so set your own limit if strangers supply them.
-`base` follows the pattern against its own fixed start, so its time can grow with the square of the
-pattern's length: a hostile pattern of 40 KB takes about 2 s.
+`base` takes time in proportion to the pattern's length.
 
 `can_skip` enters a folder if a path that's spelled below it could match, even one that no disk
 holds, such as `a//b`. It also enters the top, and it doesn't look ahead for a class that no
 character can match, so `a/[/]` matches nothing and yet doesn't skip "a". `base` stops at any class,
-so for `[a]/b` it's empty. These can cost a walker time, but never a file.
+so for `[a]/b` it's empty, and it may stop early after a long run such as `{,a/}{,a/}…`. These can cost a walker time, but never a file.
 
 ## What's proved
 - **Only two stars cross folders.** A single star, a `?` and a class never match a separator. If a
@@ -89,6 +88,6 @@ so for `[a]/b` it's empty. These can cost a walker time, but never a file.
 - Which characters a named class such as `[:digit:]` holds, since the grammar shares that table.
 - That `base` ends with a slash, and is as deep as it could be up to the first wildcard or class.
 - That an escaped name can be an alternative in braces.
-- The time that each call takes. test/growth.stet checks, on nine hostile kinds of pattern, that it
-  grows only in proportion to the pattern's length and to the path's, apart from the case of `base`
-  above. test/large.stet runs large inputs with limits on their time.
+- The time that each call takes. test/growth.stet checks, on hostile kinds of pattern, that it grows
+  only in proportion to the pattern's length and to the path's. test/large.stet runs large inputs
+  with limits on their time.

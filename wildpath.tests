@@ -259,6 +259,18 @@ test base_of {
   `{a/[/],b/c}`        => ""
 }
 
+test "alternatives that differ only in length still share a base" {
+  expect base_of(`{,a/}a/*`) == "a/"
+  expect base_of(`{,a/}`.repeat(20) + "a/".repeat(20) + "*") == "a/".repeat(20)
+}
+
+test "with very many of those, the base stops early, but not in its first 64 characters" {
+  deepest = "a/".repeat(1000)
+  base = base_of(`{,a/}`.repeat(1000) + deepest + "*")
+  expect deepest.starts_with(base) and base.ends_with("/")
+  expect 64 <= base.size < deepest.size
+}
+
 test escape {
   "src/é.c"  => "src/é.c"
   "[id]/**?" => `\[id\]/\*\*\?`

@@ -37,8 +37,13 @@ pub fn rules_out(segments: [Segment], prefix: [Char]) -> Bool {
   states.members.is_empty()
 }
 
-// Returns the characters that every matching path begins with, up to the first wildcard or the
-// first place where alternatives differ.
+// After alternatives that differ only in length, as in {,a}{,a}aaaa, `fixed_prefix` comes to the
+// same segments again and again. It stops once it has done the work of this many passes over the
+// pattern, since its time would otherwise grow with the square of the pattern's length.
+const max_passes = 64
+
+// Returns characters that every matching path begins with, up to the first wildcard, the first
+// place where alternatives differ, or the limit of `max_passes`.
 pub fn fixed_prefix(segments: [Segment]) -> List<Char> {
   proved require leads_forward(segments)
   claim every path: List<Char> {
@@ -46,6 +51,7 @@ pub fn fixed_prefix(segments: [Segment]) -> List<Char> {
   }
 
   var current = first_states(segments), next = StateSet.new(segments.size), prefix = List<Char>()
+  var visits_left = max_passes * segments.size
 
   // Each of the characters comes from a segment of its own.
   for _ in 0..segments.size {
@@ -55,6 +61,9 @@ pub fn fixed_prefix(segments: [Segment]) -> List<Char> {
         prefix.is_prefix_of(path) and any_fits(segments, current.members, path, prefix.size)
       }
     }
+
+    if current.members.size > visits_left { break }
+    visits_left -= current.members.size
 
     char = required_char(segments, current.members) else break
     prove every path: List<Char> {

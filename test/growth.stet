@@ -86,7 +86,7 @@ fn check_bases(nesting: Nesting) {
   alternatives = ["", "a", "aa"]
   for first in alternatives {
     for second in alternatives {
-      texts = [100, 100 * scale].map(count => fixed_text(nesting, first, second, count))
+      texts = [200, 200 * scale].map(count => fixed_text(nesting, first, second, count))
       patterns = texts.map(text => wildpath.parse(text))
       check("base of \{{first},{second}} {nesting}", size => patterns[size].base() == "src/")
     }
