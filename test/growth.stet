@@ -48,7 +48,8 @@ fn micros(name: Str, runs: Int, job: fn() -> Bool fails wildpath.ParseError) -> 
 fn check(name: Str, job: fn(Size) -> Bool fails wildpath.ParseError) {
   // A disturbance can only add time, so the best of a few tries is the truest.
   var short_micros = Int.max_value(), long_micros = Int.max_value()
-  for _ in 0..5 {
+  for tries in 0..5 {
+    if tries >= 2 and long_micros <= allowed_ratio * short_micros { break }
     short_micros = min(short_micros, micros(name, scale, () => job(0)))
     long_micros = min(long_micros, micros(name, 1, () => job(1)))
   }
