@@ -219,13 +219,16 @@ test skips {
   `{a/b,c}/*`, "a/c"      => true
 }
 
-// A class that nothing can match isn't noticed until the walker has come to it.
+// No path gets past a class that nothing can match.
 test skips {
-  "a/[/]", "a"                 => false
+  "a/[/]", "a"                 => true
   "a/[/]", "b"                 => true
   "a/[/]/*", "a/b"             => true
-  `{a/[/],b/c}`, "a"           => false
-  "a/[!\u{0}-\u{10ffff}]", "a" => false
+  `{a/[/],b/c}`, "a"           => true
+  `{a/[/],b/c}`, "b"           => false
+  `{src/*,**[/]a}`, "docs"     => true
+  `a/[\\/]`, "a"               => false
+  "a/[!\u{0}-\u{10ffff}]", "a" => true
 }
 
 test "a folder gets the same answer with and without its final slash" {
