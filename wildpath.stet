@@ -61,11 +61,10 @@ pub fn Pattern.can_skip(self, folder: Str) -> Bool {
     if result and is_below(path, folder) { not @matches(path) }
   }
 
-  // Any other folder has a match below it, unless it's the top or a class can't match anything.
+  // Any other folder has a match below it, unless it's the top.
   spec below = folder.char_list() + if folder.ends_with("/") { [] } else { ['/'] }
   claim if not result
       and folder is not ("" | "." | "./")
-      and meaning.has_no_empty_class(@segments)
       and below.size + @segments.size <= grammar.max_size {
     meaning.has_match_after(@segments, below)
   }
