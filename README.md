@@ -54,9 +54,9 @@ the time can grow with the product of the two, so set your own limit if stranger
 `base` takes time in proportion to the pattern's length.
 
 `can_skip` enters a folder if a path that's spelled below it could match, even one that no disk
-holds, such as `a//b`. It also enters the top, and it doesn't look ahead for a class that no
-character can match, so `a/[/]` matches nothing and yet doesn't skip "a". `base` stops at any class,
-so for `[a]/b` it's empty, and it may stop early after a long run such as `{,a/}{,a/}…`. These can cost a walker time, but never a file.
+holds, such as `a//b`. It also enters the top. `base` stops at any class, so for `[a]/b` it's empty,
+and it may stop early after a long run such as `{,a/}{,a/}…`. These can cost a walker time, but
+never a file.
 
 ## What's proved
 - **Only two stars cross folders.** A single star, a `?` and a class never match a separator. If a
@@ -64,7 +64,7 @@ so for `[a]/b` it's empty, and it may stop early after a long run such as `{,a/}
 - **A folder that can be skipped holds no path that matches.** Its final slash makes no difference,
   and "", "." and "./" are never skipped.
 - **Any other folder that isn't skipped has a matching path below it,** or spelled as itself with a
-  final slash. This stops at patterns that have a class, such as `[/]`, that no character can match.
+  final slash.
 - **Every path that matches begins with the base.**
 - **An escaped name always parses, and matches that name and no other.**
 - **Braces match just what their alternatives would, written out.** This goes from the pattern's

@@ -231,6 +231,17 @@ test skips {
   "a/[!\u{0}-\u{10ffff}]", "a" => true
 }
 
+// A negated class matches nothing if it lists every character but the separator, in any order.
+test skips {
+  "a/[!0-\u{10ffff}\u{0}-.]", "a"               => true
+  "a/[!1-\u{10ffff}\u{0}-.]", "a"               => false
+  "a/[!a-c\u{0}-zx-\u{10ffff}]", "a"            => true
+  "a/[!\u{1}-\u{10ffff}]", "a"                  => false
+  "a/[!\u{0}-\u{10fffe}]", "a"                  => false
+  "a/[!\u{0}-\u{d7ff}\u{e000}-\u{10ffff}]", "a" => true
+  "a/[!\u{0}-\u{d7ff}\u{e001}-\u{10ffff}]", "a" => false
+}
+
 test "a folder gets the same answer with and without its final slash" {
   pattern = parse(each("", "src/*", "./src/*", "../*", "/*", "*/*", "?/é/**", `{.,src}//*`))
   names = ["", ".", "..", "src", "é"]

@@ -2,8 +2,9 @@
 // It never backtracks, and visits each state at most once for each character.
 part proofs/matcher
 
+import ./dead_ends
 import ./grammar { max_size }
-import ./meaning { fits, has_match_after, has_no_empty_class, is_match, starts_name }
+import ./meaning { fits, has_match_after, is_match, starts_name }
 import ./segments { Segment, leads_forward, separator }
 import ./states { State, StateSet }
 
@@ -16,25 +17,34 @@ pub fn matches(segments: [Segment], path: [Char]) -> Bool {
   states.has(State { at: segments.size })
 }
 
-// Returns true only if no path that begins with `prefix` can match.
+// Returns whether no path that begins with `prefix` can match.
 pub fn rules_out(segments: [Segment], prefix: [Char]) -> Bool {
   proved require leads_forward(segments)
   claim every path: List<Char> {
     if result and prefix.is_prefix_of(path) { not is_match(segments, path) }
   }
 
-  claim if not result and has_no_empty_class(segments) and prefix.size + segments.size <= max_size {
+  claim if not result and prefix.size + segments.size <= max_size {
     has_match_after(segments, prefix)
   }
 
   states = states_after(segments, prefix)
-  proof if states.members.first() is some(state)
-      and has_no_empty_class(segments)
-      and prefix.size + segments.size <= max_size {
-    meaning.only_empty_classes_block(segments, state.at, prefix)
+  if states.members.is_empty() { return true }
+
+  // A state that skips a separator has already led to a plain one, if there's a separator to skip.
+  is_dead = dead_ends.find(segments)
+  way_on = states.members.first_where(state => not state.skips_separator and not is_dead[state.at])
+  proof if way_on is some(state) and prefix.size + segments.size <= max_size {
+    dead_ends.others_can_finish(segments, is_dead, state.at, prefix)
   }
 
-  states.members.is_empty()
+  prove every path: List<Char> {
+    if prefix.is_prefix_of(path) and is_match(segments, path) { way_on is not none }
+  } by {
+    match_has_way_on(segments, is_dead, states.members, path, prefix.size)
+  }
+
+  way_on is none
 }
 
 // After alternatives that differ only in length, as in {,a}{,a}aaaa, `fixed_prefix` comes to the
@@ -108,7 +118,6 @@ fn required_char(segments: [Segment], states: [State]) -> Char? {
 fn first_states(segments: [Segment]) -> StateSet {
   proved require leads_forward(segments)
   claim belongs(segments, result) and is_closed(segments, result.members, true)
-  claim is_led_by_plain_state(result.members)
   claim every path: List<Char> {
     any_fits(segments, result.members, path, 0) == is_match(segments, path)
   }
@@ -124,7 +133,6 @@ fn states_after(segments: [Segment], text: [Char]) -> StateSet {
   proved require leads_forward(segments)
   claim belongs(segments, result)
     and is_closed(segments, result.members, starts_name(text, text.size))
-  claim is_led_by_plain_state(result.members)
   claim every path: List<Char> {
     if text.is_prefix_of(path) {
       any_fits(segments, result.members, path, text.size) == is_match(segments, path)
@@ -153,7 +161,6 @@ fn advance(segments: [Segment], current: StateSet, char: Char, edit next: StateS
   proved require leads_forward(segments), belongs(segments, current), next.is_for(segments.size)
   claim belongs(segments, next) and is_closed(segments, next.members, char == separator)
   claim is_one_char_on(segments, current.members, char, next.members)
-  claim is_led_by_plain_state(next.members)
 
   next.clear()
   for state in current.members {
@@ -185,7 +192,6 @@ fn add_free_moves(segments: [Segment], edit states: StateSet, at_name_start: Boo
   proved require leads_forward(segments), belongs(segments, states)
   claim belongs(segments, states) and is_closed(segments, states.members, at_name_start)
   claim same_matches(segments, old states.members, states.members, at_name_start)
-  claim states.members.first() == (old states.members).first()
 
   // This runs after each character, so it limits the states to follow, whatever the braces are.
   claim states.members.size <= 2 * (segments.size + 1)

@@ -1,7 +1,6 @@
 // What it means for a path to match. This is never compiled. It tries each choice in turn, with no
 // thought for speed, and the matcher is proved to give the same answers.
-import ./grammar { max_size }
-import ./segments { Segment, leads_forward }
+import ./segments { Segment }
 
 pub spec fn is_match(segments: [Segment], path: [Char]) -> Bool {
   fits(segments, 0, false, path, 0)
@@ -45,44 +44,10 @@ pub spec fn has_match_after(segments: [Segment], prefix: [Char]) -> Bool {
   any path: List<Char> { prefix.is_prefix_of(path) and is_match(segments, path) }
 }
 
-// No class is like [/], which no character can match.
-pub spec fn has_no_empty_class(segments: [Segment]) -> Bool {
-  every segment in segments {
-    if segment is :class(class) {
-      any char: Char { char != '/' and class.has(char) }
-    }
-  }
-}
-
 // Whether the segments from `at` on match some way to go on from `prefix`.
 pub spec fn can_finish(segments: [Segment], at: Int, prefix: [Char]) -> Bool {
   any path: List<Char> {
     prefix.is_prefix_of(path) and fits(segments, at, false, path, prefix.size)
-  }
-}
-
-pub proof fn only_empty_classes_block(segments: [Segment], at: Int, prefix: [Char]) {
-  require leads_forward(segments), has_no_empty_class(segments), 0 <= at <= segments.size
-  require prefix.size + segments.size - at <= max_size
-  decreases segments.size - at
-
-  claim can_finish(segments, at, prefix)
-
-  if at == segments.size { return }
-  if segments[at] is :jump(target) {
-    only_empty_classes_block(segments, target, prefix)
-  } else if segments[at] is :literal(char) {
-    only_empty_classes_block(segments, at + 1, prefix + [char])
-  } else if segments[at] is :any_char {
-    only_empty_classes_block(segments, at + 1, prefix + ['a'])
-  } else if segments[at] is :class(class) {
-    prove every char: Char {
-      if char != '/' and class.has(char) { can_finish(segments, at, prefix) }
-    } by {
-      only_empty_classes_block(segments, at + 1, prefix + [char])
-    }
-  } else {
-    only_empty_classes_block(segments, at + 1, prefix)
   }
 }
 

@@ -22,6 +22,7 @@ table Shape         | start: Str | opening: Str    | middle: Str | closing: Str 
   nested_at_the_end | "**"       | `{a,`           | "*"         | "}"
   nested_in_front   | "**"       | `{`             | "*"         | ",a}"
   wide_class        | "**["      | "x-z[:a"        | "x]"        | ""
+  wide_negated      | "**[!"     | "x-z[:b"        | "x]"        | ""
   many_classes      | `**{`      | "[![:upper:]]," | "}"         | ""
 }
 

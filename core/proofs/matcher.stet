@@ -141,7 +141,23 @@ spec fn reads_only(segments: [Segment], state: State, char: Char) -> Bool {
     and (segments[state.at] is :fork(_) | :jump(_) or segments[state.at] == :literal(char))
 }
 
-// The first state, if there is one, isn't waiting for a separator that might never come.
-spec fn is_led_by_plain_state(states: [State]) -> Bool {
-  if states.first() is some(state) { not state.skips_separator }
+// If a closed set fits, then it has a state that's neither a dead end nor skipping a separator.
+proof fn match_has_way_on(
+  segments: [Segment],
+  is_dead: [Bool],
+  states: [State],
+  path: [Char],
+  position: Int,
+) {
+  require dead_ends.marks_dead_ends(segments, is_dead), 0 <= position <= path.size
+  require every state in states { state.at <= segments.size }
+  require is_closed(segments, states, starts_name(path, position))
+  require any_fits(segments, states, path, position)
+
+  claim any state in states { not state.skips_separator and not is_dead[state.at] }
+
+  closed_set_fits_directly(segments, states, path, position)
+  if states.first_where(member => fits_directly(segments, member, path, position)) is some(state) {
+    dead_ends.dead_ends_never_fit(segments, is_dead, state.at, false, path, position)
+  }
 }
