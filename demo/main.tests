@@ -30,3 +30,13 @@ test "the demo fails if the folder isn't there" with scenarios {
       == CommandResult { exit_code: 1, stderr: "demo: \"projcet\" isn't a folder\n" }
   })
 }
+
+test "whatever the pattern, the demo succeeds just if it was given a folder" with scenarios {
+  folders = ["project", "project/", "project/src/ui"]
+  others = ["missing", "project/missing", "project/a.png", "project/a.png/below"]
+  folder = each(folders[..] + others)
+  pattern = each("**", "a.png", "src/*", "missing/*", `{src,docs}/*`)
+  with_project(() => {
+    expect run_command("{folder} {pattern}").exit_code == if folders.has(folder) { 0 } else { 1 }
+  })
+}
