@@ -25,6 +25,8 @@ fn print_matches(root: Path, pattern: Pattern) {
 fn main() -> u8 {
   options = cli.read<Options>("demo") catch e { return cli.report(e) }
   pattern = wildpath.parse(options.pattern) catch e { return io.report(2, "demo: {e}") }
-  print_matches(options.folder.path(), pattern)
+  root = options.folder.path()
+  if io.stat(root)?.kind != :folder { return io.report(1, "demo: {root} isn't a folder") }
+  print_matches(root, pattern)
   0
 }

@@ -27,7 +27,7 @@ test "the demo refuses a bad pattern, and one that leaves the folder" with scena
 test "the demo fails if the folder isn't there" with scenarios {
   with_project(() => {
     expect run_command("projcet *.png")
-      == CommandResult { exit_code: 1, stderr: "demo: \"projcet\" isn't a folder\n" }
+      == CommandResult { exit_code: 1, stderr: "demo: projcet isn't a folder\n" }
   })
 }
 
