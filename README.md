@@ -65,7 +65,8 @@ never a file.
   and "", "." and "./" are never skipped.
 - **Any other folder that isn't skipped has a matching path below it,** or spelled as itself with a
   final slash.
-- **Every path that matches begins with the base.**
+- **Every path that matches begins with the base.** The base is empty or ends with a slash, and has
+  every folder that the pattern spells out before its first wildcard, class or brace.
 - **An escaped name always parses, and matches that name and no other.**
 - **Braces match just what their alternatives would, written out.** This goes from the pattern's
   text, as core/grammar.stet reads it, to the answer, as core/expansion.stet defines it.
@@ -86,7 +87,7 @@ never a file.
   compared with models that expand every brace, and simple ones with Stet's glob library. Mistakes
   are planted among valid parts, to see that the right one is named.
 - Which characters a named class such as `[:digit:]` holds, since the grammar shares that table.
-- That `base` ends with a slash, and is as deep as it could be up to the first wildcard or class.
+- That `base` also has the folders that alternatives share, as in `{src/a,src/b}/*`.
 - That an escaped name can be an alternative in braces.
 - The time that each call takes. test/growth.stet checks, on hostile kinds of pattern, that it grows
   only in proportion to the pattern's length and to the path's. test/large.stet runs large inputs

@@ -18,7 +18,7 @@ import ./core/layout
 import ./core/matcher
 import ./core/meaning
 import ./core/parser
-import ./core/segments { Segment, leads_forward, separator }
+import ./core/segments { Segment, leads_forward, separator, starts_with_literals }
 import ./core/text_lemmas
 
 pub type ParseError = errors.ParseError
@@ -82,6 +82,14 @@ pub fn Pattern.base(self) -> Text {
   claim terminates
   claim every path: Text {
     if @matches(path) { path.starts_with(result) }
+  }
+
+  // It's never a part of a name, and it has each folder that the pattern begins by spelling out.
+  claim result == "" or result.char_list().last() == '/'
+  claim every at in 0..@segments.size {
+    if @segments[at] == :literal('/') and starts_with_literals(@segments, at + 1) {
+      at < result.char_list().size
+    }
   }
 
   prefix = matcher.fixed_prefix(@segments)

@@ -5,7 +5,7 @@ part proofs/matcher
 import ./dead_ends
 import ./grammar { max_size }
 import ./meaning { fits, has_match_after, is_match, starts_name }
-import ./segments { Segment, leads_forward, separator }
+import ./segments { Segment, leads_forward, separator, starts_with_literals }
 import ./states { State, StateSet }
 
 pub fn matches(segments: [Segment], path: [Char]) -> Bool {
@@ -60,11 +60,27 @@ pub fn fixed_prefix(segments: [Segment]) -> List<Char> {
     if is_match(segments, path) { result.is_prefix_of(path) }
   }
 
+  // It has all the ordinary characters that the pattern begins with.
+  claim every at, segment in segments {
+    if starts_with_literals(segments, at + 1) {
+      at < result.size and segment == :literal(result[at])
+    }
+  }
+
   var current = first_states(segments), next = StateSet.new(segments.size), prefix = List<Char>()
   var visits_left = max_passes * segments.size
 
   // Each of the characters comes from a segment of its own.
-  for _ in 0..segments.size {
+  for _position in 0..segments.size {
+    invariant prefix.size == _position
+    invariant every at, done in prefix {
+      if starts_with_literals(segments, at + 1) { segments[at] == :literal(done) }
+    }
+
+    invariant if starts_with_literals(segments, prefix.size + 1) {
+      is_only_at(current.members, prefix.size) and visits_left >= segments.size - prefix.size
+    }
+
     invariant is_closed(segments, current.members, starts_name(prefix, prefix.size))
     invariant every path: List<Char> {
       if is_match(segments, path) {
@@ -96,12 +112,20 @@ fn required_char(segments: [Segment], states: [State]) -> Char? {
     every state in states { reads_only(segments, state, char) }
   }
 
+  claim if states.size == 1 and segments.get(states[0].at) is some(:literal(char)) {
+    result == char
+  }
+
   var required: Char? = none
   for index, state in states {
     invariant every char: Char {
       if required is none or required == char {
         every done in states[..index] { reads_only(segments, done, char) }
       }
+    }
+
+    invariant if index > 0 and segments.get(states[0].at) is some(:literal(char)) {
+      required == char
     }
 
     match try segments.get(state.at) {
@@ -118,6 +142,7 @@ fn required_char(segments: [Segment], states: [State]) -> Char? {
 fn first_states(segments: [Segment]) -> StateSet {
   proved require leads_forward(segments)
   claim belongs(segments, result) and is_closed(segments, result.members, true)
+  claim if starts_with_literals(segments, 1) { is_only_at(result.members, 0) }
   claim every path: List<Char> {
     any_fits(segments, result.members, path, 0) == is_match(segments, path)
   }
@@ -161,6 +186,13 @@ fn advance(segments: [Segment], current: StateSet, char: Char, edit next: StateS
   proved require leads_forward(segments), belongs(segments, current), next.is_for(segments.size)
   claim belongs(segments, next) and is_closed(segments, next.members, char == separator)
   claim is_one_char_on(segments, current.members, char, next.members)
+  claim every at in 0..segments.size - 1 {
+    if is_only_at(current.members, at)
+        and segments[at] == :literal(char)
+        and segments[at + 1] is :literal(_) {
+      is_only_at(next.members, at + 1)
+    }
+  }
 
   next.clear()
   for state in current.members {
@@ -192,6 +224,11 @@ fn add_free_moves(segments: [Segment], edit states: StateSet, at_name_start: Boo
   proved require leads_forward(segments), belongs(segments, states)
   claim belongs(segments, states) and is_closed(segments, states.members, at_name_start)
   claim same_matches(segments, old states.members, states.members, at_name_start)
+  claim every at, segment in segments {
+    if is_only_at(old states.members, at) and segment is :literal(_) {
+      is_only_at(states.members, at)
+    }
+  }
 
   // This runs after each character, so it limits the states to follow, whatever the braces are.
   claim states.members.size <= 2 * (segments.size + 1)

@@ -30,3 +30,8 @@ pub spec fn leads_forward(segments: [Segment]) -> Bool {
     if segment is :fork(target) | :jump(target) { at < target <= segments.size }
   }
 }
+
+// Whether the first `count` segments are all ordinary characters.
+pub spec fn starts_with_literals(segments: [Segment], count: Int) -> Bool {
+  count <= segments.size and every at in 0..count { segments[at] is :literal(_) }
+}

@@ -161,3 +161,8 @@ proof fn match_has_way_on(
     dead_ends.dead_ends_never_fit(segments, is_dead, state.at, false, path, position)
   }
 }
+
+// There's no choice but to match the segment at `at` next.
+spec fn is_only_at(states: [State], at: Int) -> Bool {
+  states.size == 1 and states[0].at == at and not states[0].skips_separator
+}
