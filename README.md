@@ -49,6 +49,9 @@ Paths are compared as they're spelled, with `/` as the only separator. Case matt
 names that begin with a dot, and `.` and `..` are ordinary names. So `src/**` doesn't match `./src/a`,
 but does match `src/../secret`: resolve a path first if a match grants access to it.
 
+An escaped name can be a part of a larger pattern, though not of a class. Between two stars, put it
+in braces, as in `*{NAME}*`, or an empty name would leave `**`, which crosses folders.
+
 A match takes about 2 µs for an ordinary pattern and path. There's no limit on either's size, and
 the time can grow with the product of the two, so set your own limit if strangers supply them.
 `base` takes time in proportion to the pattern's length.

@@ -105,7 +105,8 @@ pub fn Pattern.base(self) -> Text {
 }
 
 // Returns a pattern that matches only this name or path. It can also be a part of a larger pattern,
-// even as an alternative in braces.
+// even as an alternative in braces, but not inside a class. An empty name adds nothing, so write
+// `*{NAME}*`, with its braces, to keep the stars on either side from becoming `**`.
 pub fn escape(name: Str) -> Text {
   claim terminates
   claim characters.only_literals(result.char_list())

@@ -303,6 +303,12 @@ test "escaped names can be alternatives" (first: Text, second: Text, other: Text
   expect pattern.matches(other) == (other == first or other == second)
 }
 
+test "in braces, an escaped name never joins the stars around it" {
+  name = each("", "*", "a", `\`, "}")
+  pattern = parse("*\{{escape(name)}}*")
+  expect pattern.matches("x{name}y") and not pattern.matches("x/{name}y")
+}
+
 // The odd cases that the notes describe.
 test is_match {
   "src/**", "src/../secret" => true
