@@ -8,7 +8,16 @@
 - **Should wildcards leave out hidden names?** They don't, since a backup would silently lose files.
 - **Where does a search start if alternatives have different roots,** as in `{/etc,src}/*` or
   `{../lib,src}/*`? SPEC.md asks for one folder, so the base is empty. A walker that only goes down
-  from the current folder won't come to `/etc` or `../lib`, and needs a pattern for each root.
+  from the current folder won't come to `/etc` or `../lib`, and leaves out their files with no error.
+  So does the demo with `{./src,docs}/*` and, for a symbolic link, `{link,docs}/*`, though it lists
+  `./src/*` and `link/*`. The alternatives are to give several bases, or to refuse mixed roots.
+- **Should a class that's probably a mistake be refused?** None of these is. `[/]` matches nothing.
+  `[[=a=]]`, `[[:^digit:]]` and `[0-[:digit:]]` are read as an ordinary class and then a `]`.
+- **Should `build/` skip the folder "build"?** It doesn't, since the path `build/` counts as being
+  below it. So `*/` has a walker read each top folder for nothing. If those were skipped, a walker
+  would have to match a folder's own name before it asks whether to skip it.
+- **Must the base always be the deepest one?** It isn't for a long run such as `{,a/}{,a/}…`, where
+  it stops early so that a hostile pattern can't stall a walker. An exact base needs harder code.
 - **Should callers see the segments?** SPEC.md gives them no use for those, so they're private. A
   segment is one piece of a pattern, such as a character, a class or a star, and not all that's
   between two slashes, since braces may hold slashes.
@@ -18,8 +27,9 @@
 2. A folder that I'm told to skip never contains a matching path.
 3. Every matching path begins with the folder where I'm told to start.
 4. Escaping any name gives a pattern that matches that name, and no other.
-5. Braces match just what their alternatives would, written out one by one, but no pattern makes a
-   match take longer than in proportion to the pattern's length times the path's.
+5. Braces match just what their alternatives would, written out one by one with no stars joined. No
+   pattern makes a match take longer than in proportion to the pattern's length times the path's, or
+   finding the base take longer than in proportion to the pattern's length.
 6. An unclosed bracket or a backward range is reported at its position, and never guessed at.
 
 ## Other rules

@@ -61,6 +61,9 @@ holds, such as `a//b`. It also enters the top. `base` stops at any class, so for
 and it may stop early after a long run such as `{,a/}{,a/}…`. These can cost a walker time, but
 never a file.
 
+A walker can miss files if alternatives have different roots. The base of `{/etc,../lib,./src}/*` is
+empty, and going down from the current folder comes to none of those. Use a pattern for each root.
+
 ## What's proved
 - **Only two stars cross folders.** A single star, a `?` and a class never match a separator. If a
   pattern has no `**`, a path that matches it has no more slashes than the pattern does.
@@ -72,7 +75,8 @@ never a file.
   every folder that the pattern spells out before its first wildcard, class or brace.
 - **An escaped name always parses, and matches that name and no other.**
 - **Braces match just what their alternatives would, written out.** This goes from the pattern's
-  text, as core/grammar.stet reads it, to the answer, as core/expansion.stet defines it.
+  text, as core/grammar.stet reads it, to the answer, as core/expansion.stet defines it. Stars
+  are read before braces are written out, so `*{*,a}` has two single stars and no `**`.
 - **Braces aren't expanded.** A pattern has at most two segments for each byte of its text, and after
   each character of a path, the matcher holds at most two states for each segment and two for the end.
 - **`parse` refuses just the patterns that core/grammar.stet does,** with the same mistake and position.

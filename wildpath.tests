@@ -211,6 +211,7 @@ test skips {
   "src/*.c", "./"         => false
   "src/*.c", "/"          => true
   "src", "src"            => true
+  "build/", "build"       => false
   "*/test/*", "a"         => false
   "*/test/*", "a/lib"     => true
   "/etc/*", "/"           => false
@@ -268,6 +269,7 @@ test base_of {
   `{src,lib}/*`        => ""
   `{src/a/*,src/b/*}`  => "src/"
   `{/etc/*,/var/*}`    => "/"
+  `{/etc,./src}/*`     => ""
   `a{,/b/*}`           => ""
   "[a]/b"              => ""
   `{a/[/],b/c}`        => ""
@@ -316,6 +318,9 @@ test is_match {
   "build/", "build/"        => true
   "a/*", "a/"               => true
   "!a", "!a"                => true
+  "[[=a=]]", "a]"           => true
+  "[[:^digit:]]", "a"       => false
+  "[0-[:digit:]]", "5]"     => true
   `{1..3}`, "2"             => false
   `{1..3}`, "1..3"          => true
 }
