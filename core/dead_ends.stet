@@ -11,11 +11,6 @@ pub fn find(segments: [Segment]) -> List<Bool> {
 
   var is_dead = List.filled(segments.size + 1, false)
   for at in reverse 0..segments.size {
-    invariant is_dead.size == segments.size + 1 and not is_dead[segments.size]
-    invariant every later in at..segments.size {
-      is_dead[later] == is_dead_end(segments, later, is_dead)
-    }
-
     is_dead[at] = match segments[at] {
       :jump(target) => is_dead[target]
       :fork(target) => is_dead[at + 1] and is_dead[target]

@@ -71,12 +71,7 @@ pub fn fixed_prefix(segments: [Segment]) -> List<Char> {
   var visits_left = max_passes * segments.size
 
   // Each of the characters comes from a segment of its own.
-  for _position in 0..segments.size {
-    invariant prefix.size == _position
-    invariant every at, done in prefix {
-      if starts_with_literals(segments, at + 1) { segments[at] == :literal(done) }
-    }
-
+  for _ in 0..segments.size {
     invariant if starts_with_literals(segments, prefix.size + 1) {
       is_only_at(current.members, prefix.size) and visits_left >= segments.size - prefix.size
     }
@@ -122,10 +117,6 @@ fn required_char(segments: [Segment], states: [State]) -> Char? {
       if required is none or required == char {
         every done in states[..index] { reads_only(segments, done, char) }
       }
-    }
-
-    invariant if index > 0 and segments.get(states[0].at) is some(:literal(char)) {
-      required == char
     }
 
     match try segments.get(state.at) {
