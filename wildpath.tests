@@ -92,6 +92,10 @@ test mistake {
   `[\b-\a]`  => (:backward_range, 1)
 }
 
+test "a forgotten bracket is reported, though a later name has one that could close it" {
+  expect mistake("src/[ab/*.[ch]") == (:unclosed_bracket, 4)
+}
+
 test "a mistake prints its problem and its position" {
   message = {
     _ = parse("*.[z-a]")
