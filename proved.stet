@@ -56,6 +56,15 @@ pub proof fn open_bracket_is_refused(pattern: Str, at: Size) {
   mistake_lemmas.open_brackets_fail(pattern.char_list(), 0, 0, 0, at)
 }
 
+// A bracket that's still open at the end of its name is refused, whatever later names hold.
+pub proof fn forgotten_bracket_is_refused(pattern: Str, open: Size, slash: Size) {
+  require mistake_lemmas.is_open_at_slash(pattern.char_list(), open, slash)
+
+  claim wildpath.parse(pattern) fails _
+
+  mistake_lemmas.open_names_fail(pattern.char_list(), 0, 0, 0, open, slash)
+}
+
 // A first class that begins with a backward range is blamed for it, whatever mistakes come later.
 pub proof fn backward_range_is_named(pattern: Str, at: Size) {
   require is_backward_range(pattern.char_list(), at)

@@ -17,6 +17,18 @@ pub spec fn is_open_brace(text: [Char], at: Int) -> Bool {
     and every later in at..text.size { text[later] is not ('}' | ']') }
 }
 
+// There's a [ at `open`, and its name ends at `slash` before any ]. Neither is escaped, and there's
+// no negated class that they could be in.
+pub spec fn is_open_at_slash(text: [Char], open: Int, slash: Int) -> Bool {
+  0 <= open < slash < text.size
+    and text[open] == '['
+    and text[slash] == '/'
+    and text.get(open - 1) != '\\'
+    and text[slash - 1] != '\\'
+    and (every between in open..slash { text[between] != ']' })
+    and every at in 0..=open { not (text[at] == '[' and text[at + 1] is '!' | '^') }
+}
+
 // The first class starts just before `at`, with a range such as z-a, with no escape before it.
 pub spec fn is_backward_range(text: [Char], at: Int) -> Bool {
   1 <= at
@@ -66,6 +78,28 @@ pub proof fn open_brackets_fail(text: [Char], at: Int, depth: Int, outermost: Si
     )
   } else if piece_at(text, at) returns (_, end) {
     open_brackets_fail(text, end, depth, outermost, open)
+  }
+}
+
+pub proof fn open_names_fail(
+  text: [Char],
+  at: Int,
+  depth: Int,
+  outermost: Size,
+  open: Int,
+  slash: Int,
+) {
+  require 0 <= at <= open, text.size <= max_size, is_open_at_slash(text, open, slash)
+  decreases text.size - at
+
+  claim tokens_from(text, at, depth, outermost) fails _
+
+  if text[at] == '{' {
+    open_names_fail(text, at + 1, depth + 1, if depth > 0 { outermost } else { at }, open, slash)
+  } else if text[at] is ',' | '}' and depth > 0 {
+    open_names_fail(text, at + 1, depth - Int(text[at] == '}'), outermost, open, slash)
+  } else if piece_at(text, at) returns (_, end) {
+    open_names_fail(text, end, depth, outermost, open, slash)
   }
 }
 

@@ -91,3 +91,32 @@ test "a range is refused just when its ends are the wrong way round" {
   text = `é[x\` + "{first}" + `-\` + "{last}]"
   expect reported(text) == if first > last { (Problem.backward_range, 3) } else { none }
 }
+
+table Member      | text: Str   | has_bare_slash: Bool {
+  letter          | `é`         | false
+  escaped         | `\/`        | false
+  backslash       | `\\`        | false
+  dash            | `\-`        | false
+  spanning        | `+-9`       | false
+  from_escaped    | `\/-9`      | false
+  to_escaped      | `+-\/`      | false
+  named           | `[:punct:]` | false
+  slash           | `/`         | true
+  from_slash      | `/-9`       | true
+  to_slash        | `+-/`       | true
+  unfinished_name | `[:a/`      | true
+}
+
+test "a class is unclosed just if it has an unescaped slash and isn't negated" {
+  members = [each(Member.all), each(Member.all), each(Member.all)]
+  inside = members.map(member => member.text).join("")
+  has_bare_slash = members.any(member => member.has_bare_slash)
+  expect reported("é/[{inside}]/a")
+    == if has_bare_slash { (Problem.unclosed_bracket, 2) } else { none }
+  expect reported("é/[!{inside}]/[^{inside}]") is none
+
+  // Another mistake comes first if it's in that class, and not if it comes later.
+  expect reported("[{inside}z-a]") == (:backward_range, 1 + inside.char_count())
+  expect reported("[{inside}[:no:]]") == (:unknown_class, 1 + inside.char_count())
+  if has_bare_slash { expect reported("[{inside}][z-a]") == (:unclosed_bracket, 0) }
+}
