@@ -11,8 +11,6 @@
   from the current folder won't come to `/etc` or `../lib`, and leaves out their files with no error.
   So does the demo with `{./src,docs}/*` and, for a symbolic link, `{link,docs}/*`, though it lists
   `./src/*` and `link/*`. The alternatives are to give several bases, or to refuse mixed roots.
-- **Should a class that's probably a mistake be refused?** None of these is. `[/]` matches nothing.
-  `[[=a=]]`, `[[:^digit:]]` and `[0-[:digit:]]` are read as an ordinary class and then a `]`.
 - **Should `build/` skip the folder "build"?** It doesn't, since the path `build/` counts as being
   below it. So `*/` has a walker read each top folder for nothing. If those were skipped, a walker
   would have to match a folder's own name before it asks whether to skip it.
@@ -30,7 +28,8 @@
 5. Braces match just what their alternatives would, written out one by one with no stars joined. No
    pattern makes a match take longer than in proportion to the pattern's length times the path's, or
    finding the base take longer than in proportion to the pattern's length.
-6. An unclosed bracket or a backward range is reported at its position, and never guessed at.
+6. An unclosed bracket or a backward range is reported at its position, and never guessed at. A class
+   that isn't negated counts as unclosed if an unescaped slash is written in it.
 
 ## Other rules
 - `a/**` matches what's below `a`, and not `a` itself. `a{,/**}` matches both.
@@ -44,10 +43,12 @@
 - Braces need no comma, and have no ranges: `{a}` matches `a`, and `{1..3}` matches `1..3`.
 - A final backslash and an unknown class name are mistakes too.
 - One mistake is reported, the first that's found from the left. So one inside a class comes before
-  that class's missing `]`, as in `[z-a`. A range's position is that of its first character. An
-  unclosed brace is reported only if there's no other mistake, and if several are open, it's the first.
+  that class's missing `]`, as in `[z-a` and `[a/z-a]`. A range's position is that of its first
+  character. An unclosed brace is reported only if there's no other mistake, and if several are open,
+  it's the first.
 - A class name is `[:`, any ASCII letters and `:]`. Anything less, as in `[[:a]`, is ordinary members.
   A name can't end a range, so the range in `[z-[:alpha:]]` ends at the second `[`, and is backward.
+- `[[=a=]]`, `[[:^digit:]]` and `[0-[:digit:]]` are read as an ordinary class and then a `]`.
 - The base stops at the first wildcard or class, even one such as `[a]`, or where alternatives
   differ. For a pattern that's just a path, it's that path's folder. Past its first 64 characters,
   it may also stop after alternatives that differ only in length, as in `{,a/}a/a/…`, to save time.

@@ -49,6 +49,12 @@ Paths are compared as they're spelled, with `/` as the only separator. Case matt
 names that begin with a dot, and `.` and `..` are ordinary names. So `src/**` doesn't match `./src/a`,
 but does match `src/../secret`: resolve a path first if a match grants access to it.
 
+A class with an unescaped `/` written in it is reported as an unclosed `[`, unless it's negated. That
+catches `src/[ab/*.[ch]`, and leaves `[^/]`, `[\/]` and `[+-9]` valid. These still go unnoticed:
+- A forgotten `]` with another `]` before the next unescaped slash, as in `src/[ab*.[ch]`.
+- A negated class's forgotten `]` with another anywhere after it, as in `src/[!ab/*.[ch]`.
+- A forgotten `[`, as in `src/ab]/*.c`.
+
 An escaped name can be a part of a larger pattern, though not of a class. Between two stars, put it
 in braces, as in `*{NAME}*`, or an empty name would leave `**`, which crosses folders.
 
@@ -83,6 +89,8 @@ empty, and going down from the current folder comes to none of those. Use a patt
   These are proved too, and would catch a slip in that grammar:
   - A `[` with no `]` after it is always refused, and so is a `{` with no `}` or `]` after it, unless
     a backslash comes just before.
+  - So is a `[` with a `/` before the next `]`, unless a backslash comes just before either, or
+    there's a `[!` or `[^` at or before that `[`.
   - If a backward range such as `z-a` comes straight after the first `[`, and there's no backslash
     up to its end, that range is reported.
   - A reported position holds what the mistake names: a `[`, a `{`, a `[:`, a final backslash, or a

@@ -75,7 +75,7 @@ test is_match {
 }
 
 test "no class matches a separator" {
-  expect not is_match(each("a[!x]b", "a[/]b", "a[+-9]b"), "a/b")
+  expect not is_match(each("a[!x]b", `a[\/]b`, "a[+-9]b"), "a/b")
 }
 
 test mistake {
@@ -94,6 +94,34 @@ test mistake {
 
 test "a forgotten bracket is reported, though a later name has one that could close it" {
   expect mistake("src/[ab/*.[ch]") == (:unclosed_bracket, 4)
+}
+
+// A slash in a class shows that its ] was forgotten, unless there's another mistake in that class.
+test mistake {
+  "[/]"        => (:unclosed_bracket, 0)
+  "[+-/]"      => (:unclosed_bracket, 0)
+  `[\\/]`      => (:unclosed_bracket, 0)
+  "[]/]"       => (:unclosed_bracket, 0)
+  "[a/b][z-a]" => (:unclosed_bracket, 0)
+  "[a/z-a]"    => (:backward_range, 3)
+  "[z-/]"      => (:backward_range, 1)
+}
+
+// A class can still have a slash that's negated, escaped or inside a range.
+test is_match {
+  "[^/]*.c", "a.c"         => true
+  "[+-9]", "."             => true
+  "[+-9]", "/"             => false
+  `a[\/]b`, "a/b"          => false
+  escape("[a/b]"), "[a/b]" => true
+}
+
+// The forgotten brackets that go unnoticed.
+test mistake {
+  "src/[ab*.[ch]"   => none
+  "src/[!ab/*.[ch]" => none
+  `src/[ab\/*.[ch]` => none
+  "src/ab]/*.[ch]"  => none
 }
 
 test "a mistake prints its problem and its position" {
@@ -226,13 +254,13 @@ test skips {
 
 // No path gets past a class that nothing can match.
 test skips {
-  "a/[/]", "a"                 => true
-  "a/[/]", "b"                 => true
-  "a/[/]/*", "a/b"             => true
-  `{a/[/],b/c}`, "a"           => true
-  `{a/[/],b/c}`, "b"           => false
-  `{src/*,**[/]a}`, "docs"     => true
-  `a/[\\/]`, "a"               => false
+  `a/[\/]`, "a"                => true
+  `a/[\/]`, "b"                => true
+  `a/[\/]/*`, "a/b"            => true
+  `{a/[\/],b/c}`, "a"          => true
+  `{a/[\/],b/c}`, "b"          => false
+  `{src/*,**[\/]a}`, "docs"    => true
+  `a/[\\\/]`, "a"              => false
   "a/[!\u{0}-\u{10ffff}]", "a" => true
 }
 
@@ -276,7 +304,7 @@ test base_of {
   `{/etc,./src}/*`     => ""
   `a{,/b/*}`           => ""
   "[a]/b"              => ""
-  `{a/[/],b/c}`        => ""
+  `{a/[\/],b/c}`       => ""
 }
 
 test "alternatives that differ only in length still share a base" {

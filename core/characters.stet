@@ -1,9 +1,9 @@
 // Reads and escapes the parts of a pattern that stand for one character. Each reader takes the
 // position where its part starts, and also returns the position after it.
 import ./errors { ParseError }
-import ./grammar { class_at, first_member, member_at, members_from }
+import ./grammar { class_at, first_member, has_unescaped_slash, member_at, members_from }
 import ./named_classes { NamedClass }
-import ./segments { Class, Range, Segment }
+import ./segments { Class, Range, Segment, separator }
 
 // Reads a character, which may be escaped.
 pub fn read_char(text: [Char], at: Size) -> (Char, Size) fails ParseError {
@@ -36,11 +36,30 @@ pub fn read_class(text: [Char], start: Size) -> (Class, Size) fails ParseError {
     invariant if whole fails mistake { rest fails mistake }
 
     // A class can't be empty, so a ] that comes first is one of its members.
-    if text[at] == ']' and not ranges.is_empty() { return (Class { ranges, is_negated }, at + 1) }
+    if text[at] == ']' and not ranges.is_empty() {
+      // No class matches a separator, so this ] is likely a later class's, as in src/[ab/*.[ch].
+      if not is_negated and lists_separator(text, start + 1, at + 1) { break }
+      return (Class { ranges, is_negated }, at + 1)
+    }
+
     at = read_member(text, at, edit ranges)
   }
 
   fail ParseError { problem: :unclosed_bracket, position: start }
+}
+
+// Returns whether a separator is written between `start` and `end` without being escaped.
+fn lists_separator(text: [Char], start: Size, end: Size) -> Bool {
+  require end <= text.size
+  claim result == has_unescaped_slash(text, start, end)
+
+  var at = start
+  while at < end {
+    if text[at] == separator { return true }
+    at += if text[at] == '\\' { 2 } else { 1 }
+  }
+
+  false
 }
 
 // Reads one member of a class, and adds the characters that it stands for to `ranges`.

@@ -1,5 +1,5 @@
 // Finds the segments from which no path can be matched, because every way on from them leads to a
-// class such as [/], which no character can match.
+// class such as [\/], which no character can match.
 import ./grammar { max_size }
 import ./meaning { can_finish, fits }
 import ./segments { Class, Range, Segment, leads_forward, separator }

@@ -83,12 +83,29 @@ pub spec fn char_at(text: [Char], at: Int) -> (Char, Int) fails ParseError {
   (text[at + 1], at + 2)
 }
 
-// The class whose [ is at `start`.
+// The class whose [ is at `start`. No class matches a slash, so one that lists a slash is taken to
+// have lost its ].
 pub spec fn class_at(text: [Char], start: Int) -> (Class, Int) fails ParseError {
   require 0 <= start < text.size <= max_size
 
   (ranges, end) = members_from(text, start, first_member(text, start))
-  (Class { ranges, is_negated: first_member(text, start) == start + 2 }, end)
+  is_negated = first_member(text, start) == start + 2
+  if not is_negated and has_unescaped_slash(text, start + 1, end) {
+    fail ParseError { problem: :unclosed_bracket, position: start }
+  }
+
+  (Class { ranges, is_negated }, end)
+}
+
+pub spec fn has_unescaped_slash(text: [Char], at: Int, end: Int) -> Bool {
+  require 0 <= at, end <= text.size
+  decreases end - at
+  claim every slash in at..end {
+    if text[slash] == '/' and text.get(slash - 1) != '\\' { result }
+  }
+
+  if at >= end { return false }
+  text[at] == '/' or has_unescaped_slash(text, at + if text[at] == '\\' { 2 } else { 1 }, end)
 }
 
 pub spec fn first_member(text: [Char], start: Int) -> Int {
