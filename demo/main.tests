@@ -1,3 +1,4 @@
+import file_details
 import server/scenarios { CommandResult, run_command }
 
 fn with_project(scene: fn()) {
@@ -38,5 +39,35 @@ test "whatever the pattern, the demo succeeds just if it was given a folder" wit
   pattern = each("**", "a.png", "src/*", "missing/*", `{src,docs}/*`)
   with_project(() => {
     expect run_command("{folder} {pattern}").exit_code == if folders.has(folder) { 0 } else { 1 }
+  })
+}
+
+// In this project, `link` leads to `real`, and `out` leads out of the project.
+fn with_links(scene: fn()) {
+  names = ["top.md", "src/a.c", "src/ui/u.c", "docs/b.md", "real/r.txt"]
+  var paths: List<Text> = names.map(name => "project/{name}")
+  paths.push("lib/l.c")
+  scenarios.run(main, autostart: false, files: paths.map(path => (path[..], ""[..])), () => {
+    file_details.make_symlink("real", "project/link")
+    file_details.make_symlink("../lib", "project/out")
+    scene()
+  })
+}
+
+test "the demo lists the files of alternatives with different roots" with scenarios {
+  with_links(() => {
+    expect run_command(`project {./src,docs}/*`)
+      == CommandResult { stdout: "./src/a.c\ndocs/b.md\n" }
+    expect run_command(`project {link,gone,docs,./src}/*`)
+      == CommandResult { stdout: "./src/a.c\ndocs/b.md\nlink/r.txt\n" }
+  })
+}
+
+test "the demo prints only an error if an alternative leaves the folder" with scenarios {
+  with_links(() => {
+    expect run_command(`project {../lib,src}/*`)
+      == CommandResult { exit_code: 1, stderr: "error: it has .. as one of its parts\n" }
+    expect run_command(`project {./src,/etc}/*`)
+      == CommandResult { exit_code: 1, stderr: "error: it isn't inside the folder\n" }
   })
 }
