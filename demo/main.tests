@@ -71,3 +71,24 @@ test "the demo prints only an error if an alternative leaves the folder" with sc
       == CommandResult { exit_code: 1, stderr: "error: it isn't inside the folder\n" }
   })
 }
+
+test "two alternatives list what each does alone, once, or are refused if either is"
+    with scenarios {
+  inside = ["src", "src/ui", "docs", ".", "./src", "src/", "src/./ui", "link", "gone", "top.md"]
+  roots = inside[..] + ["../lib", "src/../docs", "/etc", "out"]
+  index = each(0..roots.size)
+  pair = [roots[index], each(roots[index..])]
+  ending = each("*", "**")
+  with_links(() => {
+    alone = pair.map(root => run_command("project {root}/{ending}"))
+    together = run_command("project \{{pair.join(",")}}/{ending}")
+    refusals = alone.filter(run => run.exit_code != 0)
+    if refusals.is_empty() {
+      expect together.exit_code == 0 and together.stderr == ""
+      listed = alone[0].stdout + alone[1].stdout
+      expect together.stdout.lines().sorted() == Set.of(listed.lines()).keys().sorted()
+    } else {
+      expect together.exit_code == 1 and together.stdout == "" and refusals.has(together)
+    }
+  })
+}
