@@ -3,7 +3,7 @@
 //
 //     pictures = wildpath.parse(`src/**/*.{png,svg}`)
 //     pictures.matches("src/ui/logo.svg")  // true
-//     pictures.base()                      // "src/"
+//     pictures.bases()                     // ["src/"]
 //     pictures.can_skip("docs")            // true
 
 pub module
@@ -17,12 +17,15 @@ import ./core/grammar
 import ./core/layout
 import ./core/matcher
 import ./core/meaning
+import ./core/own_bases
 import ./core/parser
 import ./core/segments { Segment, leads_forward, separator, starts_with_literals }
 import ./core/text_lemmas
+import ./core/walks
 
 pub type ParseError = errors.ParseError
 pub type Problem = errors.Problem
+pub type TooManyBases = errors.TooManyBases
 
 // A parsed pattern, which can be used on any number of paths.
 pub type Pattern { segments: List<Segment> }
@@ -76,8 +79,16 @@ pub fn Pattern.can_skip(self, folder: Str) -> Bool {
   matcher.rules_out(@segments, prefix.char_list())
 }
 
-// Returns the folder where a search should start. It ends with a slash, so that adding a name to it
-// makes a path, or it's empty if the pattern has no fixed folder.
+// Returns every folder where a search should start, in code point order. These are the bases of the
+// pattern's alternatives, less those that a walk from another reaches. Each is empty or ends with a
+// slash. It fails if there are more than 1,000 before any is left out.
+pub fn Pattern.bases(self) -> List<Text> fails TooManyBases {
+  walks.starts(own_bases.find(@segments))
+}
+
+// Returns one folder that every match begins with. It ends with a slash, so that adding a name to
+// it makes a path, or it's empty if the pattern has no fixed folder. A walk from it can miss files,
+// as for `{./src,docs}/*`, so a walker should use `bases`.
 pub fn Pattern.base(self) -> Text {
   claim terminates
   claim every path: Text {

@@ -1,4 +1,4 @@
-// The mistakes that a pattern can have.
+// The mistakes that a pattern can have, and the limit on its bases.
 
 pub type Problem =
   | unclosed_bracket
@@ -20,4 +20,13 @@ pub ParseError is Shown {
       :unfinished_escape => "nothing follows the backslash at position {@position}"
     }
   }
+}
+
+pub const max_bases = 1000
+
+// The alternatives have more than `max_bases` different bases, before any is left out.
+pub data TooManyBases {}
+
+pub TooManyBases is Shown {
+  fn text(self) -> LogLine { "the pattern has more than {max_bases} different bases" }
 }

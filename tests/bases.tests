@@ -1,0 +1,133 @@
+// Tests `bases` on examples, and against a model that writes out every brace.
+import wildpath { TooManyBases }
+
+const digit = `{0,1,2,3,4,5,6,7,8,9}`
+const thousand = digit.repeat(3)
+
+fn bases_of(pattern: Str) -> List<Text> { wildpath.parse(pattern).bases() }
+
+// An alternative's own base.
+test bases_of {
+  `{src,lib}/**/*.{c,h}`  => ["lib/", "src/"]
+  "*.c"                   => [""]
+  ""                      => [""]
+  "a/[b]/c/*"             => ["a/"]
+  `pages/\[id\]/x.ts`     => ["pages/[id]/"]
+  `a\/b?/c`               => ["a/"]
+  `{a/[\/],b/c}`          => ["a/", "b/"]
+  "\{𝄞,\u{ffff},é,a,Z}/*" => ["Z/", "a/", "é/", "\u{ffff}/", "𝄞/"]
+}
+
+// A base is left out if a walk from another reaches it.
+test bases_of {
+  `{src/ui,src2,src,src}/*`       => ["src/", "src2/"]
+  `{*.md,docs/*,/etc/*,../lib/*}` => ["", "../lib/", "/etc/"]
+  `a/{,../b/,/,.git/}*`           => ["a/", "a/../b/", "a//"]
+  `{/,/etc/,./,./a/,./.../}*`     => ["./", "/"]
+  `{,../a/,../a/b/,../b/,z/}*`    => ["", "../a/", "../b/"]
+}
+
+test "alternatives with different roots have a base each, and share none" {
+  pattern = wildpath.parse(`{src,/etc,./src,../lib}/*`)
+  expect pattern.bases() == ["../lib/", "./src/", "/etc/", "src/"]
+  expect pattern.base() == ""
+}
+
+test "there can be 1,000 bases, however many ways there are to spell each" {
+  ending = each("/*", `{/,/}{a,b}*`, `{,}{,}/{a,b}`)
+  expect bases_of(thousand + ending) == List.filled_by(1000, n => "{n.zero_pad(3)}/")
+}
+
+test "1,001 bases are too many, even if one reaches the rest, but the pattern still matches" {
+  pattern = wildpath.parse("\{{thousand}/,}*")
+  expect pattern.bases() fails TooManyBases {}
+  expect pattern.matches("123/x")
+  expect bases_of("\{{thousand},x}/*") fails TooManyBases {}
+  expect "{TooManyBases {}}" == "the pattern has more than 1000 different bases"
+}
+
+test "the limit is the same for bases that differ only in length" {
+  expect bases_of(`{,a}`.repeat(999) + "z/*").size == 1000
+  expect bases_of(`{,a}`.repeat(1000) + "z/*") fails TooManyBases {}
+}
+
+test "2^200 combinations aren't expanded" {
+  expect bases_of(`{a,b}`.repeat(200) + "/*") fails TooManyBases {}
+  expect bases_of("src/" + `{a,b}`.repeat(200) + "*/x") == ["src/"]
+  expect bases_of(`{a,a}`.repeat(200) + "/*") == ["a".repeat(200) + "/"]
+}
+
+table Token | text: Str {
+  a         | "a"
+  wide      | "é"
+  dot       | "."
+  slash     | "/"
+  folder    | "a/"
+  parent    | "../"
+  star      | "*"
+  any_char  | "?"
+  class     | "[a]"
+}
+
+type Piece = token(Token) | choice(List<Piece>, List<Piece>)
+
+fn written(pieces: [Piece]) -> Text {
+  var text = ""
+  for piece in pieces {
+    match piece {
+      :token(token) => text.add(token.text)
+      :choice(left, right) => text.add("\{{written(left)},{written(right)}}")
+    }
+  }
+
+  text
+}
+
+fn expanded(pieces: [Piece]) -> List<Text> {
+  [first, ..] = pieces else return [""]
+  heads: List<Text> = match first {
+    :token(token) => [token.text]
+    :choice(left, right) => expanded(left) + expanded(right)
+  }
+
+  tails = expanded(pieces[1..])
+  Set.of(heads.flat_map(head => tails.map(tail => head + tail))).keys()
+}
+
+fn own_base(alternative: Str) -> Text {
+  fixed = alternative[..alternative.find_in(ascii_set("*?[")) else alternative.size]
+  fixed[..(fixed.find_last('/') else -1) + 1]
+}
+
+fn reaches(start: Str, base: Str) -> Bool {
+  further = base.strip_prefix(start) else return false
+  names = further.split('/').list()
+  names[..names.size - 1].all(name => name is not ("" | "." | ".."))
+}
+
+fn check(pattern: Str, alternatives: [Text]) {
+  own = Set.of(alternatives.map(alternative => own_base(alternative))).keys().sorted()
+  bases = bases_of(pattern)
+  expect bases == own.filter(base => not own.any(other => other != base and reaches(other, base)))
+  for base in own { expect bases.count(start => reaches(start, base)) == 1 }
+}
+
+// The model takes exponential time, so it gets short patterns, which can't have too many bases.
+type Pieces = List<Piece> where written(it).size < 40
+
+test "generated patterns have the model's bases" (pieces: Pieces) {
+  check(written(pieces), expanded(pieces))
+  check(written(pieces) + "/", expanded(pieces + [Piece.token(:slash)]))
+}
+
+test "any three folders of up to two names have the model's bases" {
+  names = ["", "/", "./", "../", ".../", "-/", "a./"]
+  folders = Set.of(names.flat_map(first => names.map(second => first + second))).keys()
+  first = each(0..folders.size)
+  for second in 0..first {
+    for third in 0..second {
+      three = [first, second, third].map(index => folders[index])
+      check("\{{three.join(",")}}", three)
+    }
+  }
+}
