@@ -1,37 +1,25 @@
 # Notes
 
 ## Open questions
-- **What do two stars mean inside a name, as in `src/**.png`?** SPEC.md says that two stars cross
-  folders, so here they always do, as in rsync and Java. Bash and git would read them as one star.
-- **Should `./a`, `a//b` and `a/../b` be tidied before they're compared?** They aren't, in patterns
-  or in paths, since an escaped name would then match other names too.
-- **Should wildcards leave out hidden names?** They don't, since a backup would silently lose files.
-- **Where does a search start if alternatives have different roots,** as in `{/etc,src}/*` or
-  `{../lib,src}/*`? SPEC.md asks for one folder, so the base is empty. A walker that only goes down
-  from the current folder won't come to `/etc` or `../lib`, and leaves out their files with no error.
-  So does the demo with `{./src,docs}/*` and, for a symbolic link, `{link,docs}/*`, though it lists
-  `./src/*` and `link/*`. The alternatives are to give several bases, or to refuse mixed roots.
-- **Should `build/` skip the folder "build"?** It doesn't, since the path `build/` counts as being
-  below it. So `*/` has a walker read each top folder for nothing. If those were skipped, a walker
-  would have to match a folder's own name before it asks whether to skip it.
-- **Must the base always be the deepest one?** It isn't for a long run such as `{,a/}{,a/}…`, where
-  it stops early so that a hostile pattern can't stall a walker. An exact base needs harder code.
-- **Should callers see the segments?** SPEC.md gives them no use for those, so they're private. A
-  segment is one piece of a pattern, such as a character, a class or a star, and not all that's
-  between two slashes, since braces may hold slashes.
+- **Should a base be kept if it's a symbolic link below another base?** `{*.md,link/*}` has only the
+  base "", as the rule for leaving one out asks, so the demo misses the files in `link` and exits
+  with 0. README.md gives this limit. To close it, a walker would need the bases that are left out.
 
 ## Rules that must always hold
 1. A single star never matches a separator. Nor does `?` or a class.
 2. A folder that I'm told to skip never contains a matching path.
-3. Every matching path begins with the folder where I'm told to start.
+3. Every matching path begins with `base()`. If `bases()` succeeds, every matching path begins with
+   one of them, and a walk down from them reaches each alternative's own base exactly once.
 4. Escaping any name gives a pattern that matches that name, and no other.
 5. Braces match just what their alternatives would, written out one by one with no stars joined. No
    pattern makes a match take longer than in proportion to the pattern's length times the path's, or
-   finding the base take longer than in proportion to the pattern's length.
+   finding the base or the bases take longer than in proportion to the pattern's length.
 6. An unclosed bracket or a backward range is reported at its position, and never guessed at. A class
    that isn't negated counts as unclosed if an unescaped slash is written in it.
 
 ## Other rules
+- Two stars cross folders even inside a name, so `src/**.png` matches `src/ui/a.png`.
+- Segments are private, so callers see only a Pattern's methods.
 - `a/**` matches what's below `a`, and not `a` itself. `a{,/**}` matches both.
 - A final slash is an ordinary character, so `build/` matches only the path `build/`.
 - A wildcard can match an empty name, so `a/*` matches `a/`, and `**/a` matches `/x/a`.
@@ -49,8 +37,15 @@
 - A class name is `[:`, any ASCII letters and `:]`. Anything less, as in `[[:a]`, is ordinary members.
   A name can't end a range, so the range in `[z-[:alpha:]]` ends at the second `[`, and is backward.
 - `[[=a=]]`, `[[:^digit:]]` and `[0-[:digit:]]` are read as an ordinary class and then a `]`.
-- The base stops at the first wildcard or class, even one such as `[a]`, or where alternatives
+- `base()` stops at the first wildcard or class, even one such as `[a]`, or where alternatives
   differ. For a pattern that's just a path, it's that path's folder. Past its first 64 characters,
   it may also stop after alternatives that differ only in length, as in `{,a/}a/a/…`, to save time.
 - `can_skip` takes a folder with or without its final slash, and never skips "", "." or "./". The
   root, "/", is a folder like any other, and isn't "" with a final slash.
+- `build/` doesn't skip the folder "build", since the path `build/` counts as being below it.
+- An alternative has its own base even if nothing can match it, as in `a/[\/]`.
+- The demo walks the bases in order, and passes over one that's missing or isn't a folder. At the
+  first that it refuses or can't walk, it reports that, lists nothing and exits with 1.
+- The demo lists a file once for each spelling that it comes to, so twice for `{src,./src}/*`.
+- If `bases()` fails, the demo warns on standard error that files may be missed, and walks from
+  `base()`. The warning doesn't change its exit code.

@@ -11,7 +11,7 @@ fn main() {
   // Backticks make a raw string, in which braces and backslashes are ordinary characters.
   pictures = wildpath.parse(`src/**/*.{png,svg}`)
   Console.print("{pictures.matches("src/ui/logo.svg")}")  // true
-  Console.print(pictures.base())                          // src/
+  Console.print("{pictures.bases()}")                     // ["src/"]
   Console.print("{pictures.can_skip("docs")}")            // true
   Console.print(wildpath.escape("pages/[id].ts"))         // pages/\[id\].ts
 
@@ -25,9 +25,24 @@ fn main() {
 |-|-|
 | `parse(text)` | Returns a Pattern, or fails with a ParseError, which has a `problem` and a `position`. Positions count characters from 0. |
 | `pattern.matches(path)` | Says whether the whole path matches. |
-| `pattern.base()` | Returns the folder where a search should start, with a final slash, or "" if there's none. |
+| `pattern.bases()` | Returns every folder where a search should start, each with a final slash, or "" for the top. Fails with TooManyBases if there are more than 1,000. |
+| `pattern.base()` | Returns one folder that every match begins with, with a final slash, or "" if there's none. |
 | `pattern.can_skip(folder)` | Says that nothing below the folder can match. The folder itself still may. |
 | `escape(name)` | Returns a pattern that matches only that name or path. |
+
+## Writing a walker
+Use `bases()`, and walk down from each folder that it lists. A walk from `base()` can miss files: the
+base of `{/etc,../lib,./src}/*` is empty, and going down from the top comes to none of those.
+
+Each alternative's own base is what it spells before its first wildcard or class, up to the last
+slash. `bases()` lists those once each, in code point order. It leaves one out if a walk from another
+reaches it, which means that it begins with the other, and none of its further names is empty, `.`
+or `..`. So `{*.md,docs/*,../lib/*}` has the bases "" and "../lib/". If there are more than 1,000
+before any is left out, it fails, though the pattern still matches.
+
+A walk has a limit. **It doesn't follow a symbolic link below its base, and never comes to a `.` or
+`..` after a wildcard.** So if `link` is a link to a folder, `{link,docs}/*` finds its files, but
+`*/*` and `{*.md,link/*}` don't, since their only base is "". And `*/../a` finds nothing.
 
 demo/main.stet is a small walker to start from:
 
@@ -60,15 +75,12 @@ in braces, as in `*{NAME}*`, or an empty name would leave `**`, which crosses fo
 
 A match takes about 2 µs for an ordinary pattern and path. There's no limit on either's size, and
 the time can grow with the product of the two, so set your own limit if strangers supply them.
-`base` takes time in proportion to the pattern's length.
+`base` and `bases` take time in proportion to the pattern's length. `bases` may pass over it once for
+each base, so a hostile pattern of 100 KB can take a few seconds and a few hundred megabytes.
 
 `can_skip` enters a folder if a path that's spelled below it could match, even one that no disk
 holds, such as `a//b`. It also enters the top. `base` stops at any class, so for `[a]/b` it's empty,
-and it may stop early after a long run such as `{,a/}{,a/}…`. These can cost a walker time, but
-never a file.
-
-A walker can miss files if alternatives have different roots. The base of `{/etc,../lib,./src}/*` is
-empty, and going down from the current folder comes to none of those. Use a pattern for each root.
+and it may stop early after a long run such as `{,a/}{,a/}…`.
 
 ## What's proved
 - **Only two stars cross folders.** A single star, a `?` and a class never match a separator. If a

@@ -1,5 +1,5 @@
-// A program that uses the package. It starts in the pattern's base, and enters only the folders
-// that could hold a match.
+// A program that uses the package. It starts in each of the pattern's bases, and enters only the
+// folders that could hold a match.
 import cli
 import io
 import wildpath { Pattern }
@@ -9,17 +9,29 @@ data Options { folder: cli.File, pattern: Text }
 
 Options is cli.Cli { folder as "FOLDER", pattern as "PATTERN" }
 
-fn print_matches(root: Path, pattern: Pattern) {
-  base = pattern.base()
-
+fn matches_below(root: Path, base: Str, pattern: Pattern) -> List<Text> {
   // A pattern is free to begin with / or .., so it's up to the walker to refuse those.
   start = if base.is_empty() { root } else { root.resolve_inside(base) }
-  if io.stat(start)?.kind != :folder { return }
+  if io.stat(start)?.kind != :folder { return [] }
 
+  var paths = List<Text>()
   for entry in io.walk(start, enter: folder => not pattern.can_skip(base + folder)) {
     path = base + entry.name
-    if entry.stat.kind is :file and pattern.matches(path) { Console.print(path) }
+    if entry.stat.kind is :file and pattern.matches(path) { paths.push(path) }
   }
+
+  paths
+}
+
+fn print_matches(root: Path, pattern: Pattern) {
+  bases: List<Text> = pattern.bases() catch e {
+    Log.line("demo: files may be missed, since {e}")
+    [pattern.base()]
+  }
+
+  // Nothing is printed until every walk has ended, so a base that's refused leaves no partial list.
+  paths = bases.flat_map(base => matches_below(root, base, pattern))
+  for path in paths { Console.print(path) }
 }
 
 fn main() -> u8 {

@@ -92,3 +92,22 @@ test "two alternatives list what each does alone, once, or are refused if either
     }
   })
 }
+
+test "with too many bases, the demo warns, and walks from the one that they share" with scenarios {
+  many = `{a,b}`.repeat(10)
+  stderr = "demo: files may be missed, since the pattern has more than 1000 different bases\n"
+  with_links(() => {
+    expect run_command("project \{{many},./src,docs}/*")
+      == CommandResult { stdout: "docs/b.md\n", stderr }
+    expect run_command("project link/\{{many}/,}*")
+      == CommandResult { stdout: "link/r.txt\n", stderr }
+    expect run_command("project ../{many}/*").exit_code == 1
+  })
+}
+
+test "a walk follows no link below its base, and comes to no dots after a wildcard" with scenarios {
+  with_links(() => {
+    expect run_command(`project {*.md,link/*}`) == CommandResult { stdout: "top.md\n" }
+    expect run_command(`project */{.,..}/*`) == CommandResult {}
+  })
+}
