@@ -27,6 +27,8 @@ pub type ParseError = errors.ParseError
 pub type Problem = errors.Problem
 pub type TooManyBases = errors.TooManyBases
 
+const max_bases = 1000
+
 // A parsed pattern, which can be used on any number of paths.
 pub type Pattern { segments: List<Segment> }
   claim leads_forward(@segments)
@@ -83,7 +85,7 @@ pub fn Pattern.can_skip(self, folder: Str) -> Bool {
 // pattern's alternatives, less those that a walk from another reaches. Each is empty or ends with a
 // slash. It fails if there are more than 1,000 before any is left out.
 pub fn Pattern.bases(self) -> List<Text> fails TooManyBases {
-  walks.starts(own_bases.find(@segments))
+  walks.starts(own_bases.find(@segments, max_bases))
 }
 
 // Returns one folder that every match begins with. It ends with a slash, so that adding a name to

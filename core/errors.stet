@@ -22,11 +22,9 @@ pub ParseError is Shown {
   }
 }
 
-pub const max_bases = 1000
-
-// The alternatives have more than `max_bases` different bases, before any is left out.
-pub data TooManyBases {}
+// The alternatives have more than `limit` different bases, before any is left out.
+pub data TooManyBases { limit: Size }
 
 pub TooManyBases is Shown {
-  fn text(self) -> LogLine { "the pattern has more than {max_bases} different bases" }
+  fn text(self) -> LogLine { "the pattern has more than {@limit} different bases" }
 }

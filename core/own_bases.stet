@@ -1,6 +1,6 @@
 // Finds each alternative's own base, without writing out the braces. It spells the bases one
 // character at a time, depth first, and follows together all the alternatives that spell the same.
-import ./errors { TooManyBases, max_bases }
+import ./errors { TooManyBases }
 import ./segments { Segment, leads_forward, separator }
 import ./states { State, StateSet }
 
@@ -16,7 +16,7 @@ type Step { char: Char, next: Size }
 // The steps that are still to be tried after the first `depth` characters.
 type Branch { depth: Size, steps: List<Step> }
 
-pub fn find(segments: [Segment]) -> Set<Text> fails TooManyBases {
+pub fn find(segments: [Segment], limit: Size) -> Set<Text> fails TooManyBases {
   proved require leads_forward(segments)
 
   outlooks = look_ahead(segments)
@@ -26,11 +26,11 @@ pub fn find(segments: [Segment]) -> Set<Text> fails TooManyBases {
   loop {
     if spelled.last() is none | some('/') and places.any(at => outlooks[at].can_stop) {
       found.put(Text.from_chars(spelled))
-      if found.size > max_bases { fail TooManyBases {} }
+      if found.size > limit { fail TooManyBases { limit } }
     }
 
     follow_braces(segments, outlooks, places, edit reached)
-    count_visits(reached.members, edit visits)
+    count_visits(reached.members, limit, edit visits)
     var steps = reached.members.filter_map(state => step_at(segments, state.at))
     if steps.is_empty() {
       branch = branches.pop() else return found
@@ -92,9 +92,9 @@ fn reach(outlooks: [Outlook], at: Size, edit reached: StateSet) {
 
 // Each visit to a segment comes after a different spelling, and the same ending would make each of
 // those a different base. So the limit on bases also limits the passes over the pattern.
-fn count_visits(states: [State], edit visits: [Int]) fails TooManyBases {
+fn count_visits(states: [State], limit: Size, edit visits: [Int]) fails TooManyBases {
   for state in states {
-    if visits[state.at] >= max_bases { fail TooManyBases {} }
+    if visits[state.at] >= limit { fail TooManyBases { limit } }
     visits[state.at] += 1
   }
 }

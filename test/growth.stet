@@ -4,6 +4,8 @@
 import tasks
 import unix
 import wildpath
+import ../core/own_bases
+import ../core/parser
 
 // A job whose time grew with the square of its input would take this many times as long.
 const scale = 32
@@ -95,6 +97,32 @@ fn check_bases(nesting: Nesting) {
   }
 }
 
+// Alternatives that spell the same, or differ only where it doesn't count, have few bases.
+fn check_few_bases() {
+  for part in ["é", "a/", "../", `{a,a}`, `{,,}`, `{a/,a/}`, `{a,*}`] {
+    patterns = [200, 200 * scale].map(count => {
+      wildpath.parse(`{w,x,y,z}/{*,` + part.repeat(count) + "b/}" + `{a,b,}`.repeat(count) + "*/x")
+    })
+
+    expected = if part == "../" { 8 } else { 4 }
+    check("bases with {part}", size => (patterns[size].bases().size == expected) catch _ { false })
+  }
+}
+
+// The limit is small, so that even the short pattern is far past it.
+fn check_too_many_bases(nesting: Nesting) {
+  for (first, second) in [("", "a"), ("a", ""), ("a", "b"), ("b", "a"), ("a", "aa/")] {
+    patterns = [200, 200 * scale].map(count => {
+      parser.parse((fixed_text(nesting, first, second, count) + `{v,w,x,y,z}/`).char_list())
+    })
+
+    check("too many bases of \{{first},{second}} {nesting}", size => {
+      _ = own_bases.find(patterns[size], limit: 4) catch _ { return true }
+      false
+    })
+  }
+}
+
 fn check_names() {
   names = [`[*]/{?,\}é`.repeat(200), `[*]/{?,\}é`.repeat(200 * scale)]
   check("escape", size => wildpath.escape(names[size]).size > names[size].size)
@@ -108,6 +136,8 @@ fn main() {
   tasks.isolated(limits: tasks.Limits { cpu: :total(2m) }, () => {
     for shape in Shape.all { check_shape(shape) }
     for nesting in Nesting.all { check_bases(nesting) }
+    for nesting in Nesting.all { check_too_many_bases(nesting) }
+    check_few_bases()
     check_names()
   })
 }

@@ -15,6 +15,10 @@ fn check(name: Str, limit: Duration, is_right: concurrent fn() -> Bool fails wil
   Console.print("{name}: {Clock.monotonic() - start}")
 }
 
+fn count_bases(pattern: Str) -> Int? {
+  wildpath.parse(pattern).bases().size catch wildpath.TooManyBases(_) { return none }
+}
+
 fn main() {
   paths: List<Text> = List.filled_by(100_000, n => {
     "src/components/group{n % 100}/widgets/icon_{n}.{["png", "svg", "ts", "css"][n % 4]}"
@@ -45,6 +49,19 @@ fn main() {
   check("a million nested braces", 5s, () => {
     pattern = wildpath.parse(`{`.repeat(1_000_000) + "a/b" + "}".repeat(1_000_000))
     pattern.matches("a/b") and pattern.base() == "a/" and pattern.can_skip("b")
+  })
+
+  check("the bases of 2^200 combinations", 500ms, () => {
+    braces = `{a,b}`.repeat(200)
+    count_bases("{braces}/*") is none and count_bases("src/{braces}*/x") == 1
+  })
+
+  check("1,000 bases of 4,000 characters", 1m, () => {
+    count_bases(`{0,1,2,3,4,5,6,7,8,9}`.repeat(3) + "abc/".repeat(1000)) == 1000
+  })
+
+  check("the bases of a million nested braces", 10s, () => {
+    count_bases(`{`.repeat(1_000_000) + "a/,b/" + "}".repeat(1_000_000)) == 2
   })
 
   check("a class with a million unfinished names", 5s, () => {

@@ -40,19 +40,19 @@ test "there can be 1,000 bases, however many ways there are to spell each" {
 
 test "1,001 bases are too many, even if one reaches the rest, but the pattern still matches" {
   pattern = wildpath.parse("\{{thousand}/,}*")
-  expect pattern.bases() fails TooManyBases {}
+  expect pattern.bases() fails TooManyBases { limit: 1000 }
   expect pattern.matches("123/x")
-  expect bases_of("\{{thousand},x}/*") fails TooManyBases {}
-  expect "{TooManyBases {}}" == "the pattern has more than 1000 different bases"
+  expect bases_of("\{{thousand},x}/*") fails TooManyBases { limit: 1000 }
+  expect "{TooManyBases { limit: 1000 }}" == "the pattern has more than 1000 different bases"
 }
 
 test "the limit is the same for bases that differ only in length" {
   expect bases_of(`{,a}`.repeat(999) + "z/*").size == 1000
-  expect bases_of(`{,a}`.repeat(1000) + "z/*") fails TooManyBases {}
+  expect bases_of(`{,a}`.repeat(1000) + "z/*") fails TooManyBases { limit: 1000 }
 }
 
 test "2^200 combinations aren't expanded" {
-  expect bases_of(`{a,b}`.repeat(200) + "/*") fails TooManyBases {}
+  expect bases_of(`{a,b}`.repeat(200) + "/*") fails TooManyBases { limit: 1000 }
   expect bases_of("src/" + `{a,b}`.repeat(200) + "*/x") == ["src/"]
   expect bases_of(`{a,a}`.repeat(200) + "/*") == ["a".repeat(200) + "/"]
 }
