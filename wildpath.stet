@@ -85,7 +85,52 @@ pub fn Pattern.can_skip(self, folder: Str) -> Bool {
 // pattern's alternatives, less those that a walk from another reaches. Each is empty or ends with a
 // slash. It fails if there are more than 1,000 before any is left out.
 pub fn Pattern.bases(self) -> List<Text> fails TooManyBases {
-  walks.starts(own_bases.find(@segments, max_bases))
+  claim terminates
+  claim every path: Text {
+    if succeeds and @matches(path) {
+      any start in result { path.starts_with(start) }
+    }
+  }
+
+  // Each is an alternative's own base, and each alternative's base is reached by exactly one walk.
+  spec own = meaning.bases_from(@segments, 0)
+  claim if succeeds {
+    every start in result { own.has(start.char_list()) }
+  }
+
+  claim every base: Text {
+    if succeeds and own.has(base.char_list()) { walks.is_reached_once(result, base) }
+  }
+
+  claim if succeeds {
+    every at in 1..result.size { result[at - 1] < result[at] }
+  }
+
+  found = own_bases.find(@segments, max_bases)
+  prove every base: Text {
+    if own.has(base.char_list()) { found.has(base) }
+  } by {
+    prove every text in found {
+      if text.char_list() == base.char_list() { text == base }
+    } by {
+      text_lemmas.same_chars(text, base)
+    }
+  }
+
+  prove every path: Text {
+    if @matches(path) {
+      any base in found { path.starts_with(base) }
+    }
+  } by {
+    meaning.match_has_a_base(@segments, 0, path.char_list(), 0)
+    prove every base in found {
+      path.starts_with(base) == base.char_list().is_prefix_of(path.char_list())
+    } by {
+      text_lemmas.same_prefix(path, base)
+    }
+  }
+
+  walks.choose_starts(found)
 }
 
 // Returns one folder that every match begins with. It ends with a slash, so that adding a name to

@@ -51,6 +51,43 @@ pub spec fn can_finish(segments: [Segment], at: Int, prefix: [Char]) -> Bool {
   }
 }
 
+// The base of each way through the segments from `at` on, with repeats.
+pub spec fn bases_from(segments: [Segment], at: Int) -> List<List<Char>> {
+  decreases segments.size - at
+  claim not result.is_empty() and every base in result { is_folder(base) }
+
+  segment = segments.get(at) else return [[]]
+  match segment {
+    :jump(target) if at < target => bases_from(segments, target)
+    :fork(target) if at < target => bases_from(segments, at + 1) + bases_from(segments, target)
+    :literal(char) => bases_from(segments, at + 1).map(rest => with_first(char, rest))
+    else => [[]]
+  }
+}
+
+// A character is a part of the base only if it's a slash, or has one after it.
+pub spec fn with_first(char: Char, rest: [Char]) -> List<Char> {
+  if char == '/' or not rest.is_empty() { [char] + rest } else { [] }
+}
+
+pub spec fn is_folder(text: [Char]) -> Bool { text.is_empty() or text.last() == '/' }
+
+pub proof fn match_has_a_base(segments: [Segment], at: Int, path: [Char], position: Int) {
+  require fits(segments, at, false, path, position),
+    0 <= at <= segments.size,
+    0 <= position <= path.size
+  decreases segments.size - at
+
+  claim any base in bases_from(segments, at) { base.is_prefix_of(path[position..]) }
+
+  if segments.get(at) is some(:fork(target) | :jump(target)) {
+    takes_target = at < target and fits(segments, target, false, path, position)
+    match_has_a_base(segments, if takes_target { target } else { at + 1 }, path, position)
+  } else if segments.get(at) is some(:literal(_)) {
+    match_has_a_base(segments, at + 1, path, position + 1)
+  }
+}
+
 pub proof fn literals_match_only_themselves(name: [Char], path: [Char], at: Int) {
   require 0 <= at <= name.size, at <= path.size
   decreases name.size - at

@@ -1,6 +1,10 @@
 // Finds each alternative's own base, without writing out the braces. It spells the bases one
 // character at a time, depth first, and follows together all the alternatives that spell the same.
+part proofs/own_bases
+
 import ./errors { TooManyBases }
+import ./grammar { max_size }
+import ./meaning { bases_from, is_folder }
 import ./segments { Segment, leads_forward, separator }
 import ./states { State, StateSet }
 
@@ -18,44 +22,84 @@ type Branch { depth: Size, steps: List<Step> }
 
 pub fn find(segments: [Segment], limit: Size) -> Set<Text> fails TooManyBases {
   proved require leads_forward(segments)
+  claim terminates
+  claim if succeeds {
+    result.size <= limit
+      and (every text in result { bases_from(segments, 0).has(text.char_list()) })
+      and every base in bases_from(segments, 0) {
+        any text in result { text.char_list() == base }
+      }
+  }
 
   outlooks = look_ahead(segments)
   var found = Set<Text>(), spelled = List<Char>(), branches = List<Branch>()
   var places: List<Size> = [0]  // Where the alternatives that begin with `spelled` have come to.
-  var reached = StateSet.new(segments.size), visits = List.filled(segments.size + 1, 0)
+  var reached = StateSet.new(segments.size), visits_left = List.filled(segments.size + 1, limit)
   loop {
+    decreases visits_left.sum() + branches.sum(branch => branch.steps.size)
+
+    invariant reached.is_for(segments.size) and visits_left.size == segments.size + 1
+    invariant found.size <= limit and are_bases(segments, found)
+    invariant are_places(segments, spelled, places)
+    invariant are_branches(segments, spelled, branches)
+    invariant every base in bases_from(segments, 0) {
+      is_found(found, base)
+        or places_give(segments, spelled, places, base)
+        or branches_give(segments, spelled, branches, base)
+    }
+
     if spelled.last() is none | some('/') and places.any(at => outlooks[at].can_stop) {
-      found.put(Text.from_chars(spelled))
+      folder = Text.from_chars(spelled)
+      prove folder.char_list() == spelled
+      prove bases_from(segments, 0).has(spelled)
+      found.put(folder)
       if found.size > limit { fail TooManyBases { limit } }
     }
 
+    prove are_bases(segments, found)
+    prove every base in bases_from(segments, 0) {
+      is_found(found, base)
+        or (base != spelled and places_give(segments, spelled, places, base))
+        or branches_give(segments, spelled, branches, base)
+    }
+
     follow_braces(segments, outlooks, places, edit reached)
-    count_visits(reached.members, limit, edit visits)
+    count_visits(reached.members, limit, edit visits_left)
     var steps = reached.members.filter_map(state => step_at(segments, state.at))
+    proof steps_replace_places(segments, spelled, places, reached.members, steps)
     if steps.is_empty() {
+      proof backing_up(segments, spelled, branches)
       branch = branches.pop() else return found
       spelled.truncate(branch.depth)
       steps = branch.steps
     }
 
+    prove are_steps(segments, spelled, steps) and are_branches(segments, spelled, branches)
+    prove every base in bases_from(segments, 0) {
+      is_found(found, base)
+        or steps_give(segments, spelled, steps, base)
+        or branches_give(segments, spelled, branches, base)
+    }
+
     char = lowest_char(steps)
-    others = steps.filter(step => step.char != char)
+    others = take_steps(steps, char, edit places)
+    proof going_on(segments, spelled, branches, steps, char, others, places)
     if not others.is_empty() { branches.push(Branch { depth: spelled.size, steps: others }) }
     spelled.push(char)
-    places.clear()
-    for step in steps {
-      if step.char == char { places.push(step.next) }
-    }
   }
 }
 
 // Returns the outlook from each segment, and one more from the pattern's end.
 fn look_ahead(segments: [Segment]) -> List<Outlook> {
   proved require leads_forward(segments)
+  claim are_outlooks(segments, result)
 
   stop = Outlook { has_separator: false, can_stop: true }
   var outlooks = List.filled(segments.size + 1, stop)
   for at in reverse 0..segments.size {
+    invariant every done in at..=segments.size { is_outlook(segments, done, outlooks[done]) }
+
+    prove if segments[at] == :literal('/') { not bases_from(segments, at)[0].is_empty() }
     outlooks[at] = match segments[at] {
       :literal(char) if char == separator => Outlook { has_separator: true, can_stop: false }
       :literal(_) => outlooks[at + 1]
@@ -74,11 +118,31 @@ fn look_ahead(segments: [Segment]) -> List<Outlook> {
 // Fills `reached` with the places and all that their forks and jumps lead to. It leaves out those
 // with no separator ahead, since what they spell is in no base.
 fn follow_braces(segments: [Segment], outlooks: [Outlook], places: [Size], edit reached: StateSet) {
+  proved require leads_forward(segments), are_outlooks(segments, outlooks)
+  proved require reached.is_for(segments.size), every at in places { at <= segments.size }
+  claim reached.is_for(segments.size)
+  claim come_from(segments, places, reached.members)
+  claim every at in places { covers(segments, reached.members, at) }
+  claim every state in reached.members { has_moves_of(segments, reached.members, state.at) }
+
   reached.clear()
-  for at in places { reach(outlooks, at, edit reached) }
+  for index, at in places {
+    invariant come_from(segments, places, reached.members)
+    invariant every done in places[..index] { covers(segments, reached.members, done) }
+
+    reach(outlooks, at, edit reached)
+  }
 
   var visited: Size = 0
   while visited < reached.members.size {
+    decreases 2 * (segments.size + 1) - visited
+    invariant come_from(segments, places, reached.members)
+    invariant every place in places { covers(segments, reached.members, place) }
+    invariant every index in 0..visited {
+      has_moves_of(segments, reached.members, reached.members[index].at)
+    }
+
+    proof reached.size_is_bounded(segments.size)
     at = reached.members[visited].at
     if segments[at] is :fork(_) { reach(outlooks, at + 1, edit reached) }
     if segments[at] is :fork(target) | :jump(target) { reach(outlooks, target, edit reached) }
@@ -87,27 +151,53 @@ fn follow_braces(segments: [Segment], outlooks: [Outlook], places: [Size], edit 
 }
 
 fn reach(outlooks: [Outlook], at: Size, edit reached: StateSet) {
+  proved require at < outlooks.size, reached.is_for(outlooks.size - 1)
+
   if outlooks[at].has_separator { reached.add(State { at }) }
 }
 
 // Each visit to a segment comes after a different spelling, and the same ending would make each of
 // those a different base. So the limit on bases also limits the passes over the pattern.
-fn count_visits(states: [State], limit: Size, edit visits: [Int]) fails TooManyBases {
-  for state in states {
-    if visits[state.at] >= limit { fail TooManyBases { limit } }
-    visits[state.at] += 1
+fn count_visits(states: [State], limit: Size, edit visits_left: [Size]) fails TooManyBases {
+  proved require every state in states { state.at < visits_left.size }
+  claim if succeeds { visits_left.sum() + states.size == (old visits_left).sum() }
+
+  for index, state in states {
+    invariant visits_left.sum() + index == (old visits_left).sum()
+
+    if visits_left[state.at] == 0 { fail TooManyBases { limit } }
+    visits_left[state.at] -= 1
   }
 }
 
 fn step_at(segments: [Segment], at: Size) -> Step? {
-  if segments[at] is :literal(char) { Step { char, next: at + 1 } } else { none }
+  if segments.get(at) is some(:literal(char)) { Step { char, next: at + 1 } } else { none }
 }
 
 fn lowest_char(steps: [Step]) -> Char {
+  require not steps.is_empty()
+  claim (any step in steps { step.char == result }) and every step in steps { result <= step.char }
+
   var lowest = steps[0].char
   for step in steps {
     if step.char < lowest { lowest = step.char }
   }
 
   lowest
+}
+
+// Fills `places` with where the steps that spell `char` lead, and returns the other steps.
+fn take_steps(steps: [Step], char: Char, edit places: List<Size>) -> List<Step> {
+  claim is_split(steps, char, result, places)
+  claim result.size + places.size == steps.size
+
+  var others = List<Step>()
+  places.clear()
+  for index, step in steps {
+    invariant is_split(steps[..index], char, others, places) and others.size + places.size == index
+
+    if step.char == char { places.push(step.next) } else { others.push(step) }
+  }
+
+  others
 }
