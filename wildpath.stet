@@ -86,6 +86,7 @@ pub fn Pattern.can_skip(self, folder: Str) -> Bool {
 // slash. It fails if there are more than 1,000 before any is left out.
 pub fn Pattern.bases(self) -> List<Text> fails TooManyBases {
   claim terminates
+  claim fails == (meaning.count_bases(@segments) > 1000)
   claim every path: Text {
     if succeeds and @matches(path) {
       any start in result { path.starts_with(start) }

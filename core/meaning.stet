@@ -65,6 +65,21 @@ pub spec fn bases_from(segments: [Segment], at: Int) -> List<List<Char>> {
   }
 }
 
+pub spec fn count_bases(segments: [Segment]) -> Int {
+  without_repeats(bases_from(segments, 0)).size
+}
+
+pub spec fn without_repeats(bases: [List<Char>]) -> List<List<Char>> {
+  opaque
+
+  claim result.all_distinct(base => base)
+  claim (every base in bases { result.has(base) }) and every base in result { bases.has(base) }
+
+  last = bases.last() else return []
+  others = without_repeats(bases[..bases.size - 1])
+  if others.has(last) { others } else { others + [last] }
+}
+
 // A character is a part of the base only if it's a slash, or has one after it.
 pub spec fn with_first(char: Char, rest: [Char]) -> List<Char> {
   if char == '/' or not rest.is_empty() { [char] + rest } else { [] }

@@ -1,12 +1,13 @@
 // Finds each alternative's own base, without writing out the braces. It spells the bases one
 // character at a time, depth first, and follows together all the alternatives that spell the same.
-part proofs/own_bases
+part proofs/own_bases, proofs/too_many_bases
 
 import ./errors { TooManyBases }
 import ./grammar { max_size }
-import ./meaning { bases_from, is_folder }
+import ./meaning { bases_from, count_bases, is_folder, without_repeats }
 import ./segments { Segment, leads_forward, separator }
 import ./states { State, StateSet }
+import ./text_lemmas
 
 // What can come next from a segment, before any wildcard or class. With braces, both can be true.
 type Outlook {
@@ -23,9 +24,9 @@ type Branch { depth: Size, steps: List<Step> }
 pub fn find(segments: [Segment], limit: Size) -> Set<Text> fails TooManyBases {
   proved require leads_forward(segments)
   claim terminates
+  claim fails == (count_bases(segments) > limit)
   claim if succeeds {
-    result.size <= limit
-      and (every text in result { bases_from(segments, 0).has(text.char_list()) })
+    (every text in result { bases_from(segments, 0).has(text.char_list()) })
       and every base in bases_from(segments, 0) {
         any text in result { text.char_list() == base }
       }
@@ -35,6 +36,7 @@ pub fn find(segments: [Segment], limit: Size) -> Set<Text> fails TooManyBases {
   var found = Set<Text>(), spelled = List<Char>(), branches = List<Branch>()
   var places: List<Size> = [0]  // Where the alternatives that begin with `spelled` have come to.
   var reached = StateSet.new(segments.size), visits_left = List.filled(segments.size + 1, limit)
+  spec var tried = List<List<Char>>()  // Every earlier value of `spelled`.
   loop {
     decreases visits_left.sum() + branches.sum(branch => branch.steps.size)
 
@@ -48,11 +50,15 @@ pub fn find(segments: [Segment], limit: Size) -> Set<Text> fails TooManyBases {
         or branches_give(segments, spelled, branches, base)
     }
 
+    invariant are_before(tried, spelled)
+    invariant every at, left in visits_left { limit - left <= count_spellings(segments, tried, at) }
+
     if spelled.last() is none | some('/') and places.any(at => outlooks[at].can_stop) {
       folder = Text.from_chars(spelled)
       prove folder.char_list() == spelled
       prove bases_from(segments, 0).has(spelled)
       found.put(folder)
+      proof found_are_counted(segments, found)
       if found.size > limit { fail TooManyBases { limit } }
     }
 
@@ -64,10 +70,15 @@ pub fn find(segments: [Segment], limit: Size) -> Set<Text> fails TooManyBases {
     }
 
     follow_braces(segments, outlooks, places, edit reached)
+    spec earlier = tried
+    spec tried = tried + [spelled]
+    proof visits_are_counted(segments, earlier, spelled, places, reached.members)
     count_visits(reached.members, limit, edit visits_left)
     var steps = reached.members.filter_map(state => step_at(segments, state.at))
     proof steps_replace_places(segments, spelled, places, reached.members, steps)
+    spec latest = spelled
     if steps.is_empty() {
+      proof found_are_counted(segments, found)
       proof backing_up(segments, spelled, branches)
       branch = branches.pop() else return found
       spelled.truncate(branch.depth)
@@ -85,6 +96,7 @@ pub fn find(segments: [Segment], limit: Size) -> Set<Text> fails TooManyBases {
     others = take_steps(steps, char, edit places)
     proof going_on(segments, spelled, branches, steps, char, others, places)
     if not others.is_empty() { branches.push(Branch { depth: spelled.size, steps: others }) }
+    proof next_is_later(earlier, latest, spelled, char)
     spelled.push(char)
   }
 }
@@ -160,9 +172,22 @@ fn reach(outlooks: [Outlook], at: Size, edit reached: StateSet) {
 // those a different base. So the limit on bases also limits the passes over the pattern.
 fn count_visits(states: [State], limit: Size, edit visits_left: [Size]) fails TooManyBases {
   proved require every state in states { state.at < visits_left.size }
+  proved require states.all_distinct(state => state.at)
+  claim if fails {
+    any state in states { (old visits_left)[state.at] == 0 }
+  }
+
+  claim every at, left in old visits_left {
+    visits_left[at] >= left - Int(any state in states { state.at == at })
+  }
+
   claim if succeeds { visits_left.sum() + states.size == (old visits_left).sum() }
 
   for index, state in states {
+    invariant every at, left in old visits_left {
+      visits_left[at] == left - Int(any done in states[..index] { done.at == at })
+    }
+
     invariant visits_left.sum() + index == (old visits_left).sum()
 
     if visits_left[state.at] == 0 { fail TooManyBases { limit } }
