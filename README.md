@@ -89,14 +89,19 @@ and it may stop early after a long run such as `{,a/}{,a/}…`.
   and "", "." and "./" are never skipped.
 - **Any other folder that isn't skipped has a matching path below it,** or spelled as itself with a
   final slash.
-- **Every path that matches begins with the base.** The base is empty or ends with a slash, and has
+- **Every path that matches begins with `base()`.** That is empty or ends with a slash, and has
   every folder that the pattern spells out before its first wildcard, class or brace.
+- **When `bases()` succeeds, every path that matches begins with one of them.** Each is the own base
+  of an alternative, with the braces written out, and they're in order, with no repeats. Each
+  alternative's own base is reached from exactly one of them, going by how the two are spelled.
+- **`bases()` fails just if the alternatives have more than 1,000 different bases.**
 - **An escaped name always parses, and matches that name and no other.**
 - **Braces match just what their alternatives would, written out.** This goes from the pattern's
   text, as core/grammar.stet reads it, to the answer, as core/expansion.stet defines it. Stars
   are read before braces are written out, so `*{*,a}` has two single stars and no `**`.
-- **Braces aren't expanded.** A pattern has at most two segments for each byte of its text, and after
-  each character of a path, the matcher holds at most two states for each segment and two for the end.
+- **Matching doesn't expand braces.** A pattern has at most two segments for each byte of its text,
+  and after each character of a path, the matcher holds at most two states for each segment and two
+  for the end.
 - **`parse` refuses just the patterns that core/grammar.stet does,** with the same mistake and position.
   These are proved too, and would catch a slip in that grammar:
   - A `[` with no `]` after it is always refused, and so is a `{` with no `}` or `]` after it, unless
@@ -110,12 +115,14 @@ and it may stop early after a long run such as `{,a/}{,a/}…`.
 - **No pattern or path causes a panic,** and every call ends.
 
 ## What's only tested
-- That the grammar and the definition of matching say what this page does. Generated patterns are
-  compared with models that expand every brace, and simple ones with Stet's glob library. Mistakes
-  are planted among valid parts, to see that the right one is named.
+- That the grammar and the definitions of matching and of bases say what this page does. Generated
+  patterns are compared with models that expand every brace, and simple ones with Stet's glob library.
+  Mistakes are planted among valid parts, to see that the right one is named.
 - Which characters a named class such as `[:digit:]` holds, since the grammar shares that table.
 - That `base` also has the folders that alternatives share, as in `{src/a,src/b}/*`.
 - That an escaped name can be an alternative in braces.
-- The time that each call takes. test/growth.stet checks, on hostile kinds of pattern, that it grows
-  only in proportion to the pattern's length and to the path's. test/large.stet runs large inputs
-  with limits on their time.
+- The demo, on a simulated disk. For pairs of roots in braces, it lists just what it does for each
+  alone, or refuses the pair.
+- The time that each call takes, and so that `bases` doesn't expand the braces. test/growth.stet
+  checks, on hostile kinds of pattern, that it grows only in proportion to the pattern's length and
+  to the path's. test/large.stet runs large inputs with limits on their time.

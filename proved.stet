@@ -5,6 +5,7 @@ import ./core/meaning
 import ./core/mistake_lemmas { is_backward_range, is_open_brace, is_open_bracket, points_at_cause }
 import ./core/parser
 import ./core/text_lemmas
+import ./core/walks
 import ./wildpath { Pattern }
 
 // From the text to the answer, braces match just what their alternatives would, written out.
@@ -14,6 +15,23 @@ pub fn match_text(pattern: Str, path: Str) -> Bool {
   }
 
   wildpath.parse(pattern).matches(path)
+}
+
+// From the text to the answer, the bases are those of the alternatives, written out, and the walks
+// from them reach each alternative's base exactly once.
+pub fn bases_of_text(pattern: Str) -> List<Text> {
+  claim if grammar.tokens_of(pattern.char_list()) returns tokens {
+    fails == (meaning.without_repeats(expansion.own_bases(tokens)).size > 1000)
+  }
+
+  claim if succeeds and grammar.tokens_of(pattern.char_list()) returns tokens {
+    (every start in result { expansion.own_bases(tokens).has(start.char_list()) })
+      and every base: Text {
+        if expansion.own_bases(tokens).has(base.char_list()) { walks.is_reached_once(result, base) }
+      }
+  }
+
+  wildpath.parse(pattern).bases()
 }
 
 // An escaped name is always a valid pattern, which matches that name and no other.

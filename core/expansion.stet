@@ -63,6 +63,24 @@ spec fn depth_after(token: Token, depth: Int) -> Int {
   }
 }
 
+// The base of each alternative, with repeats.
+pub spec fn own_bases(tokens: [Token]) -> List<List<Char>> {
+  written_out(tokens, 0).map(plain => own_base(plain))
+}
+
+// What a pattern with no braces spells before its first wildcard or class, through the last slash.
+pub spec fn own_base(plain: Plain) -> List<Char> {
+  opaque
+
+  fixed = leading_chars(plain)
+  slash = fixed.find_last_where(char => char == '/') else return []
+  fixed[..slash + 1]
+}
+
+spec fn leading_chars(plain: Plain) -> List<Char> {
+  if plain.first() is some(:literal(char)) { [char] + leading_chars(plain[1..]) } else { [] }
+}
+
 // Whether a pattern with no braces matches the path from `position` on.
 pub spec fn matches_from(plain: Plain, path: [Char], position: Int) -> Bool {
   require 0 <= position <= path.size

@@ -1,9 +1,9 @@
-// Which segments a pattern's tokens become, and why those match just what expansion.stet says.
+// Which segments a pattern's tokens become, and why those mean just what expansion.stet says.
 import ./expansion {
-  Plain, alternative_end, alternatives, group_end, matches_from, stands_for, written_out,
+  Plain, alternative_end, alternatives, group_end, matches_from, own_base, stands_for, written_out,
 }
 import ./grammar { Token, max_size }
-import ./meaning { fits, starts_name }
+import ./meaning { bases_from, fits, starts_name, with_first }
 import ./segments { Segment }
 
 // How many segments the first `count` tokens become.
@@ -186,4 +186,57 @@ proof fn piece_fits(segment: Segment, rests: [Plain], skips: Bool, path: [Char],
           and starts_name(path, position)
           and any_fits(rests, true, path, position))
     }
+}
+
+pub proof fn bases_as_written_out(segments: [Segment], tokens: [Token]) {
+  require is_layout_of(segments, tokens)
+
+  about is_layout_of(segments, tokens), expansion.own_bases(tokens)
+
+  claim bases_from(segments, 0) == expansion.own_bases(tokens)
+
+  token_bases(segments, tokens, 0)
+}
+
+proof fn token_bases(segments: [Segment], tokens: [Token], at: Int) {
+  require is_layout_of(segments, tokens), 0 <= at <= tokens.size
+  decreases (tokens.size - at, 0)
+
+  claim bases_from(segments, index_of(tokens, at))
+    == written_out(tokens, at).map(plain => own_base(plain))
+
+  if at == tokens.size { return }
+  if tokens[at] is :piece(segment) {
+    token_bases(segments, tokens, at + 1)
+    prove every rest in written_out(tokens, at + 1) {
+      own_base([segment] + rest)
+        == if segment is :literal(char) { with_first(char, own_base(rest)) } else { [] }
+    } by {
+      piece_base(segment, rest)
+    }
+  } else if tokens[at] is :open {
+    fork_bases(segments, tokens, at + 1)
+  } else if tokens[at] is :comma {
+    token_bases(segments, tokens, group_end(tokens, at + 1, 0))
+  } else {
+    token_bases(segments, tokens, at + 1)
+  }
+}
+
+// The same, for the fork just before the alternative that starts at `at`.
+proof fn fork_bases(segments: [Segment], tokens: [Token], at: Int) {
+  require is_layout_of(segments, tokens), 0 < at <= tokens.size, tokens[at - 1] is :open | :comma
+  decreases (tokens.size - at, 1)
+
+  claim bases_from(segments, index_of(tokens, at) - 1)
+    == alternatives(tokens, at).map(plain => own_base(plain))
+
+  token_bases(segments, tokens, at)
+  end = alternative_end(tokens, at, 0)
+  if tokens.get(end) == :comma { fork_bases(segments, tokens, end + 1) }
+}
+
+proof fn piece_base(segment: Segment, rest: Plain) {
+  claim own_base([segment] + rest)
+    == if segment is :literal(char) { with_first(char, own_base(rest)) } else { [] }
 }

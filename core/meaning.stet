@@ -59,9 +59,10 @@ pub spec fn bases_from(segments: [Segment], at: Int) -> List<List<Char>> {
   segment = segments.get(at) else return [[]]
   match segment {
     :jump(target) if at < target => bases_from(segments, target)
-    :fork(target) if at < target => bases_from(segments, at + 1) + bases_from(segments, target)
+    :fork(target) if at + 1 < target => bases_from(segments, at + 1) + bases_from(segments, target)
+    :fork(_) => bases_from(segments, at + 1)
     :literal(char) => bases_from(segments, at + 1).map(rest => with_first(char, rest))
-    else => [[]]
+    else => bases_from(segments, at + 1).map(_ => List<Char>())
   }
 }
 
