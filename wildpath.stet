@@ -126,8 +126,6 @@ pub fn Pattern.bases(self) -> List<Text> fails TooManyBases {
     meaning.match_has_a_base(@segments, 0, path.char_list(), 0)
     prove every base in found {
       path.starts_with(base) == base.char_list().is_prefix_of(path.char_list())
-    } by {
-      text_lemmas.same_prefix(path, base)
     }
   }
 

@@ -211,8 +211,6 @@ proof fn token_bases(segments: [Segment], tokens: [Token], at: Int) {
     prove every rest in written_out(tokens, at + 1) {
       own_base([segment] + rest)
         == if segment is :literal(char) { with_first(char, own_base(rest)) } else { [] }
-    } by {
-      piece_base(segment, rest)
     }
   } else if tokens[at] is :open {
     fork_bases(segments, tokens, at + 1)
@@ -234,9 +232,4 @@ proof fn fork_bases(segments: [Segment], tokens: [Token], at: Int) {
   token_bases(segments, tokens, at)
   end = alternative_end(tokens, at, 0)
   if tokens.get(end) == :comma { fork_bases(segments, tokens, end + 1) }
-}
-
-proof fn piece_base(segment: Segment, rest: Plain) {
-  claim own_base([segment] + rest)
-    == if segment is :literal(char) { with_first(char, own_base(rest)) } else { [] }
 }

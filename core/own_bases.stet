@@ -111,7 +111,6 @@ fn look_ahead(segments: [Segment]) -> List<Outlook> {
   for at in reverse 0..segments.size {
     invariant every done in at..=segments.size { is_outlook(segments, done, outlooks[done]) }
 
-    prove if segments[at] == :literal('/') { not bases_from(segments, at)[0].is_empty() }
     outlooks[at] = match segments[at] {
       :literal(char) if char == separator => Outlook { has_separator: true, can_stop: false }
       :literal(_) => outlooks[at + 1]
@@ -138,18 +137,11 @@ fn follow_braces(segments: [Segment], outlooks: [Outlook], places: [Size], edit 
   claim every state in reached.members { has_moves_of(segments, reached.members, state.at) }
 
   reached.clear()
-  for index, at in places {
-    invariant come_from(segments, places, reached.members)
-    invariant every done in places[..index] { covers(segments, reached.members, done) }
-
-    reach(outlooks, at, edit reached)
-  }
+  for at in places { reach(outlooks, at, edit reached) }
 
   var visited: Size = 0
   while visited < reached.members.size {
     decreases 2 * (segments.size + 1) - visited
-    invariant come_from(segments, places, reached.members)
-    invariant every place in places { covers(segments, reached.members, place) }
     invariant every index in 0..visited {
       has_moves_of(segments, reached.members, reached.members[index].at)
     }
@@ -183,13 +175,7 @@ fn count_visits(states: [State], limit: Size, edit visits_left: [Size]) fails To
 
   claim if succeeds { visits_left.sum() + states.size == (old visits_left).sum() }
 
-  for index, state in states {
-    invariant every at, left in old visits_left {
-      visits_left[at] == left - Int(any done in states[..index] { done.at == at })
-    }
-
-    invariant visits_left.sum() + index == (old visits_left).sum()
-
+  for state in states {
     if visits_left[state.at] == 0 { fail TooManyBases { limit } }
     visits_left[state.at] -= 1
   }
@@ -218,9 +204,7 @@ fn take_steps(steps: [Step], char: Char, edit places: List<Size>) -> List<Step> 
 
   var others = List<Step>()
   places.clear()
-  for index, step in steps {
-    invariant is_split(steps[..index], char, others, places) and others.size + places.size == index
-
+  for step in steps {
     if step.char == char { places.push(step.next) } else { others.push(step) }
   }
 

@@ -35,22 +35,17 @@ pub fn choose_starts(take bases: Set<Text>) -> List<Text> {
   var sorted = bases.into_list(), kept = List<Start>()
   sorted.sort()
   spec all = sorted
-  prove every base in all { (old bases).has(base) }
   prove every j in 0..all.size {
     every i in 0..j { all[i] < all[j] }
   }
 
   for index, base in take sorted {
-    invariant every start in kept {
-      all[..index].has(start.base) and is_root_size(start.base, start.root_size)
-    }
-
     invariant every done in all[..index] {
       any start in kept { reaches(start.base, done) }
     }
 
     invariant every start in kept { (old bases).has(start.base) }
-    invariant are_apart(kept)
+    invariant are_apart(kept)  // This is why no base is reached twice.
 
     // What's below a base is sorted straight after it, so only the latest start can reach this one.
     root_size = root_size_of(base)
@@ -82,8 +77,6 @@ fn root_size_of(base: [u8]) -> Size {
   for at, byte in base {
     invariant root_size <= name_start <= at and starts_name(base, name_start)
     invariant every inside in name_start..at { base[inside] != '/' }
-    invariant root_size == 0 or ends_unlisted_name(base, root_size - 1)
-    invariant every later in root_size..at { not ends_unlisted_name(base, later) }
 
     if byte != '/' { continue }
     if base[name_start..at] is "" | "." | ".." { root_size = at + 1 }

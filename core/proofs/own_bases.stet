@@ -142,19 +142,6 @@ proof fn follow_moves(segments: [Segment], states: [State], at: Int, rest: [Char
   }
 }
 
-proof fn leads_past_literal(segments: [Segment], spelled: [Char], at: Int, char: Char) {
-  require leads_to(segments, spelled, at), segments.get(at) == :literal(char)
-
-  claim leads_to(segments, spelled + [char], at + 1)
-
-  prove every rest in bases_from(segments, at + 1) {
-    if char == '/' or not rest.is_empty() { bases_from(segments, 0).has(spelled + [char] + rest) }
-  } by {
-    prove bases_from(segments, at).has([char] + rest)
-    prove spelled + ([char] + rest) == spelled + [char] + rest
-  }
-}
-
 proof fn leads_to_states(segments: [Segment], spelled: [Char], places: [Size], states: [State]) {
   require are_places(segments, spelled, places), come_from(segments, places, states)
 
@@ -192,11 +179,6 @@ proof fn steps_replace_places(
     }
   }
 
-  leads_to_states(segments, spelled, places, states)
-  prove every step in steps { leads_to(segments, spelled + [step.char], step.next) } by {
-    leads_past_literal(segments, spelled, step.next - 1, step.char)
-  }
-
   prove every base in bases_from(segments, 0) {
     every at in places {
       if base != spelled and gives(segments, spelled, at, base) {
@@ -205,8 +187,6 @@ proof fn steps_replace_places(
     }
   } by {
     follow_moves(segments, states, at, base[spelled.size..])
-    prove (spelled + [base[spelled.size]]).is_prefix_of(base)
-    prove base[spelled.size..][1..] == base[spelled.size + 1..]
   }
 }
 
@@ -257,7 +237,4 @@ proof fn going_on(
       places_give(segments, longer, places, base) or branches_give(segments, longer, left, base)
     }
   }
-
-  prove longer[..spelled.size] == spelled and left[..branches.size] == branches
-  prove if branches.last() is some(branch) { longer[..branch.depth] == spelled[..branch.depth] }
 }

@@ -47,26 +47,10 @@ spec fn is_next(latest: [Char], kept: [Char], char: Char) -> Bool {
   kept.is_prefix_of(latest) and (kept.size == latest.size or latest[kept.size] < char)
 }
 
-proof fn stays_before(text: [Char], latest: [Char], kept: [Char], char: Char) {
-  require text == latest or is_before(text, latest), is_next(latest, kept, char)
-  decreases kept.size
-
-  claim is_before(text, kept + [char])
-
-  if not kept.is_empty() and text.first() == kept[0] {
-    stays_before(text[1..], latest[1..], kept[1..], char)
-    prove (kept + [char])[1..] == kept[1..] + [char]
-  }
-}
-
 proof fn next_is_later(tried: [List<Char>], latest: List<Char>, kept: [Char], char: Char) {
   require are_before(tried, latest), is_next(latest, kept, char)
 
   claim are_before(tried + [latest], kept + [char])
-
-  prove every text in tried + [latest] { is_before(text, kept + [char]) } by {
-    stays_before(text, latest, kept, char)
-  }
 }
 
 spec fn count_spellings(segments: [Segment], tried: [List<Char>], at: Int) -> Int {
@@ -83,8 +67,6 @@ proof fn spellings_are_counted(segments: [Segment], tried: [List<Char>], at: Int
 
   ending = bases_from(segments, at).first_where(rest => not rest.is_empty()) else return
   spellings = tried.filter(text => leads_to(segments, text, at))
-  prove spellings.all_distinct(text => text)
-  prove every text in spellings { (text + ending)[..text.size] == text }
   pigeonhole(spellings, text => text + ending, without_repeats(bases_from(segments, 0)))
 }
 

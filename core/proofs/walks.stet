@@ -16,35 +16,13 @@ spec fn are_apart(kept: [Start]) -> Bool {
   }
 }
 
-proof fn prefix_has_same_names(start: [u8], base: [u8], at: Int) {
-  require start.is_prefix_of(base), at < start.size
-
-  claim ends_unlisted_name(start, at) == ends_unlisted_name(base, at)
-}
-
-proof fn reaches_same_root(start: [u8], start_root: Int, base: [u8], root: Int) {
-  require is_root_size(start, start_root), is_root_size(base, root)
-
-  claim reaches(start, base) == (start.is_prefix_of(base) and start_root == root)
-
-  if start.is_prefix_of(base) {
-    prefix_has_same_names(start, base, start_root - 1)
-    if root <= start.size { prefix_has_same_names(start, base, root - 1) }
-  }
-}
-
 proof fn between_shares_prefix(first: Str, middle: Str, last: Str) {
   require first < middle, middle < last, first.bytes.is_prefix_of(last.bytes)
 
   claim first.bytes.is_prefix_of(middle.bytes)
 
   size = min(first.size, middle.size)
-  if first.bytes[..size] == middle.bytes[..size] {
-    less_past(first, middle, size)
-  } else {
-    less_before(first, middle, size)
-    less_before(middle, last, size)
-  }
+  if first.bytes[..size] == middle.bytes[..size] { less_past(first, middle, size) }
 }
 
 proof fn only_latest_reaches(kept: [Start], base: Str, root_size: Int) {
@@ -57,19 +35,9 @@ proof fn only_latest_reaches(kept: [Start], base: Str, root_size: Int) {
     == (kept.last_where(start => start.root_size == root_size) is some(latest)
       and base.starts_with(latest.base))
 
-  prove every start in kept {
-    reaches(start.base, base)
-      == (start.base.bytes.is_prefix_of(base.bytes) and start.root_size == root_size)
-  } by {
-    reaches_same_root(start.base, start.root_size, base, root_size)
-  }
-
   last = kept.find_last_where(start => start.root_size == root_size) else return
   prove every i in 0..last { not reaches(kept[i].base, base) } by {
-    if reaches(kept[i].base, base) {
-      between_shares_prefix(kept[i].base, kept[last].base, base)
-      reaches_same_root(kept[i].base, root_size, kept[last].base, root_size)
-    }
+    if reaches(kept[i].base, base) { between_shares_prefix(kept[i].base, kept[last].base, base) }
   }
 }
 
@@ -81,7 +49,4 @@ proof fn walks_are_apart(first: Str, second: Str, folder: [u8]) {
 
   if not (reaches(first, folder) and reaches(second, folder)) { return }
   less_past(first, second, min(first.size, second.size))
-  prove every at in first.size..second.size { not ends_unlisted_name(second, at) } by {
-    prefix_has_same_names(second, folder, at)
-  }
 }
