@@ -21,6 +21,8 @@ type Step { char: Char, next: Size }
 // The steps that are still to be tried after the first `depth` characters.
 type Branch { depth: Size, steps: List<Step> }
 
+// Returns the different bases, or fails if there are more than `limit`. Its time is in proportion
+// to the limit times the number of segments, at worst.
 pub fn find(segments: [Segment], limit: Size) -> Set<Text> fails TooManyBases {
   proved require leads_forward(segments)
   claim terminates
@@ -53,6 +55,7 @@ pub fn find(segments: [Segment], limit: Size) -> Set<Text> fails TooManyBases {
     invariant are_before(tried, spelled)
     invariant every at, left in visits_left { limit - left <= count_spellings(segments, tried, at) }
 
+    // A folder is a base if some alternative spells no further one.
     if spelled.last() is none | some('/') and places.any(at => outlooks[at].can_stop) {
       folder = Text.from_chars(spelled)
       prove folder.char_list() == spelled
@@ -69,6 +72,7 @@ pub fn find(segments: [Segment], limit: Size) -> Set<Text> fails TooManyBases {
         or branches_give(segments, spelled, branches, base)
     }
 
+    // Find what can be spelled next. If nothing can, go back to the latest branch.
     follow_braces(segments, outlooks, places, edit reached)
     spec earlier = tried
     spec tried = tried + [spelled]
@@ -92,6 +96,8 @@ pub fn find(segments: [Segment], limit: Size) -> Set<Text> fails TooManyBases {
         or branches_give(segments, spelled, branches, base)
     }
 
+    // Spell one character, and leave the other choices for later. Each of those leads to a new
+    // base.
     char = lowest_char(steps)
     others = take_steps(steps, char, edit places)
     proof going_on(segments, spelled, branches, steps, char, others, places)
