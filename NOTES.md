@@ -1,9 +1,7 @@
 # Notes
 
 ## Open questions
-- **Should a base be kept if it's a symbolic link below another base?** `{*.md,link/*}` has only the
-  base "", as the rule for leaving one out asks, so the demo misses the files in `link` and exits
-  with 0. README.md gives this limit. To close it, a walker would need the bases that are left out.
+None.
 
 ## Rules that must always hold
 1. A single star never matches a separator. Nor does `?` or a class.
@@ -16,6 +14,12 @@
    finding the base or the bases take longer than in proportion to the pattern's length.
 6. An unclosed bracket or a backward range is reported at its position, and never guessed at. A class
    that isn't negated counts as unclosed if an unescaped slash is written in it.
+7. A folder that a selection skips never contains a selected path. If its bases can be listed, every
+   selected path begins with one of them.
+8. Adding an exclusion never selects more, and adding an inclusion never selects less. Any escaped
+   name, as the only entry, selects that name and no other.
+9. A selection decides a path or a folder in time that's at most in proportion to the list's total
+   length times the path's, however deep the path is.
 
 ## Other rules
 - Two stars cross folders even inside a name, so `src/**.png` matches `src/ui/a.png`.
@@ -27,7 +31,9 @@
   so `*{*,a}` stays inside a name.
 - A character is one Unicode code point, and text isn't normalized. Named classes hold only ASCII.
 - In a class, a `]` that comes first and a `-` that comes first or last are ordinary members.
-- A `]` or `}` that closes nothing, a comma outside braces and a leading `!` are ordinary characters.
+- A `]` or `}` that closes nothing and a comma outside braces are ordinary characters. So is a
+  leading `!`, except as the first character of a selection's entry. `escape` puts a backslash before
+  a `!` only if it begins the name.
 - Braces need no comma, and have no ranges: `{a}` matches `a`, and `{1..3}` matches `1..3`.
 - A final backslash and an unknown class name are mistakes too.
 - One mistake is reported, the first that's found from the left. So one inside a class comes before
@@ -44,8 +50,21 @@
   root, "/", is a folder like any other, and isn't "" with a final slash.
 - `build/` doesn't skip the folder "build", since the path `build/` counts as being below it.
 - An alternative has its own base even if nothing can match it, as in `a/[\/]`.
+- A base below another is left out even if it's a symbolic link, for a pattern and for a selection.
+- The last entry that applies to a path decides. An inclusion applies if it matches the path, and an
+  exclusion if it matches the path or one of its folders, with or without the final slash. A folder
+  whose last name is empty, `.` or `..` doesn't count.
+- The first faulty entry is reported, at a position that counts its `!`. An exclusion as entry 0 is
+  a mistake of its own, ahead of any other.
+- An entry that's just `!` is an exclusion with the empty pattern, which applies only to the path "".
+- A selection skips a folder just if each inclusion would skip it alone, or has a later exclusion
+  that matches it or a folder above it. It never skips "", "." or "./".
+- A selection's bases are those of its inclusions, pooled as one pattern's, less those that it skips.
+  The ones that it skips still count toward the limit of 1,000.
+- The demo takes one or more entries. For a faulty one it prints only the error, and exits with 2.
 - The demo walks the bases in order, and passes over one that's missing or isn't a folder. At the
   first that it refuses or can't walk, it reports that, lists nothing and exits with 1.
 - The demo lists a file once for each spelling that it comes to, so twice for `{src,./src}/*`.
 - If `bases()` fails, the demo warns on standard error that files may be missed, and walks from
-  `base()`. The warning doesn't change its exit code.
+  the deepest folder that the inclusions' `base()`s share, unless that can be skipped. The warning
+  doesn't change its exit code.
