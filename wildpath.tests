@@ -323,6 +323,8 @@ test escape {
   "src/é.c"  => "src/é.c"
   "[id]/**?" => `\[id\]/\*\*\?`
   `{a,b}\`   => `\{a\,b\}\\`
+  "!a!"      => `\!a!`
+  "!!/!"     => `\!!/!`
 }
 
 test "an escaped name matches itself, and no other" (name: Text, other: Text) {

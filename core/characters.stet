@@ -119,8 +119,10 @@ pub fn escape(name: [Char]) -> List<Char> {
   for index, char in name {
     invariant only_literals(escaped) == name[..index].map(done => Segment.literal(done))
 
-    proof literals_join(escaped, if is_special(char) { ['\\', char] } else { [char] })
-    if is_special(char) { escaped.push('\\') }
+    // In a selection, a ! that comes first would make the name an exclusion.
+    needs_backslash = is_special(char) or (index == 0 and char == '!')
+    proof literals_join(escaped, if needs_backslash { ['\\', char] } else { [char] })
+    if needs_backslash { escaped.push('\\') }
     escaped.push(char)
   }
 
