@@ -5,8 +5,12 @@
 //     pictures.matches("src/ui/logo.svg")  // true
 //     pictures.bases()                     // ["src/"]
 //     pictures.can_skip("docs")            // true
+//
+// To combine patterns that include files with ones that exclude them, see selection.stet.
 
 pub module
+
+part selection
 
 // Patterns and paths come from outside, so none of them may crash the caller.
 must not panic
@@ -25,6 +29,8 @@ import ./core/walks
 
 pub type ParseError = errors.ParseError
 pub type Problem = errors.Problem
+pub type EntryError = errors.EntryError
+pub type EntryProblem = errors.EntryProblem
 pub type TooManyBases = errors.TooManyBases
 
 const max_bases = 1000

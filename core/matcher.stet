@@ -17,6 +17,31 @@ pub fn matches(segments: [Segment], path: [Char]) -> Bool {
   states.has(State { at: segments.size })
 }
 
+// Returns whether one of the path's folders matches, with or without its final slash. It reads the
+// path once, since matching each folder afresh would take time in the square of the path's depth.
+pub fn matches_a_folder(segments: [Segment], path: [Char]) -> Bool {
+  proved require leads_forward(segments)
+
+  finished = State { at: segments.size }
+  var current = first_states(segments), next = StateSet.new(segments.size)
+  for position, char in path {
+    is_folder = char == separator and not ends_with_unlisted_name(path[..position])
+    if is_folder and current.has(finished) { return true }
+
+    advance(segments, current, char, edit next)
+    swap(edit current, edit next)
+    if is_folder and current.has(finished) { return true }
+    if current.members.is_empty() { break }
+  }
+
+  false
+}
+
+// Returns whether the last name is one that no folder lists, which is an empty one, `.` or `..`.
+fn ends_with_unlisted_name(path: [Char]) -> Bool {
+  path is [] | ['.'] | ['.', '.'] | [.., '/'] | [.., '/', '.'] | [.., '/', '.', '.']
+}
+
 // Returns whether no path that begins with `prefix` can match.
 pub fn rules_out(segments: [Segment], prefix: [Char]) -> Bool {
   proved require leads_forward(segments)

@@ -1,0 +1,51 @@
+// Selects paths by a list of entries. One that begins with `!` is an exclusion, any other is an
+// inclusion, and the last that applies to a path decides.
+//
+//     tests = wildpath.parse_selection(["**/*.test.js", "!**/node_modules"])
+//     tests.selects("src/a.test.js")                  // true
+//     tests.deciding_entry("node_modules/x.test.js")  // 1
+part of wildpath
+
+// A parsed list of entries, which can be used on any number of paths.
+pub type Selection { entries: List<Entry> }
+
+type Entry { pattern: Pattern, is_exclusion: Bool }
+
+// Fails at the first entry that has a mistake. The empty list is valid, and selects nothing.
+pub fn parse_selection(texts: [Text]) -> Selection fails EntryError {
+  var entries = List<Entry>()
+  for number, text in texts { entries.push(parse_entry(number, text)) }
+  Selection { entries }
+}
+
+fn parse_entry(number: Size, text: Str) -> Entry fails EntryError {
+  is_exclusion = text.starts_with("!")
+  if is_exclusion and number == 0 {
+    fail EntryError { entry: number, problem: :exclusion_first, position: 0 }
+  }
+
+  start = Int(is_exclusion)
+  pattern = parse(text[start..]) catch e {
+    fail EntryError { entry: number, problem: :in_pattern(e.problem), position: start + e.position }
+  }
+
+  Entry { pattern, is_exclusion }
+}
+
+// Returns whether the last entry that applies to the path is an inclusion.
+pub fn Selection.selects(self, path: Str) -> Bool {
+  @deciding_entry(path) is some(number) and not @entries[number].is_exclusion
+}
+
+// Returns the number of the last entry that applies to the path, or none if none does. An inclusion
+// applies if it matches the path, and an exclusion if it matches the path or one of its folders.
+pub fn Selection.deciding_entry(self, path: Str) -> Int? {
+  chars = path.char_list()
+  @entries.find_last_where(entry => {
+    matcher.matches(entry.pattern.segments, chars) or entry.excludes_a_folder(chars)
+  })
+}
+
+fn Entry.excludes_a_folder(self, path: [Char]) -> Bool {
+  @is_exclusion and matcher.matches_a_folder(@pattern.segments, path)
+}

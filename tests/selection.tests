@@ -1,0 +1,97 @@
+// Tests selections on examples.
+import wildpath { EntryError, escape, parse_selection }
+
+const tests: List<Text> = ["**/*.test.js", "!**/node_modules", "!.git/"]
+const all_but_build: List<Text> = ["**", "!build/**", "build/docs/*.html", "!**/draft*"]
+const no_logs: List<Text> = ["**", "!*.log", "!tmp/"]
+const roots: List<Text> = [`{./src,../lib,/data}/**`, "!**/.*"]
+
+// Returns whether the path is selected, and which entry decided.
+fn decide(entries: [Text], path: Str) -> (Bool, Int?) {
+  selection = parse_selection(entries)
+  (selection.selects(path), selection.deciding_entry(path))
+}
+
+// The last entry that applies decides.
+test decide {
+  tests, "src/a.test.js"                 => (true, 0)
+  tests, "node_modules2/a.test.js"       => (true, 0)
+  tests, "web/node_modules/p/x.test.js"  => (false, 1)
+  tests, "node_modules/p/index.js"       => (false, 1)
+  tests, ".git/a.test.js"                => (false, 2)
+  tests, "src/a.js"                      => (false, none)
+  all_but_build, "build"                 => (true, 0)
+  all_but_build, "build/docs/a.html"     => (true, 2)
+  all_but_build, "build/docs/a.css"      => (false, 1)
+  all_but_build, "build/docs/draft.html" => (false, 3)
+  all_but_build, "drafts/a"              => (false, 3)
+  [], ""                                 => (false, none)
+}
+
+// Only an exclusion applies to what's in a folder that it matches.
+test decide {
+  ["src", "*"], "src/a.c" => (false, none)
+  no_logs, "x/a.log"      => (true, 0)
+  no_logs, "tmp"          => (true, 0)
+  no_logs, "a.log"        => (false, 1)
+  no_logs, "a.log/b"      => (false, 1)
+  no_logs, "tmp/"         => (false, 2)
+  no_logs, "tmp/a"        => (false, 2)
+}
+
+// A folder doesn't count if its last name is empty, `.` or `..`.
+test decide {
+  roots, "./src/a.c"        => (true, 0)
+  roots, "../lib/b.c"       => (true, 0)
+  roots, "/data/c"          => (true, 0)
+  roots, "./src/.cache/a.c" => (false, 1)
+  roots, "./src/.../a.c"    => (false, 1)
+  roots, "./src/../a.c"     => (true, 0)
+  roots, "./src/.."         => (false, 1)
+  ["**", "!"], "/a"         => (true, 0)
+  ["**", "!"], ""           => (false, 1)
+}
+
+// Only an entry's first character can make it an exclusion, and nothing is trimmed.
+test decide {
+  [escape("!a!")], "!a!" => (true, 0)
+  [escape("!a!")], "a!"  => (false, none)
+  ["*", "!!a"], "a"      => (true, 0)
+  ["*", "!!a"], "!a"     => (false, 1)
+  [" !a"], " !a"         => (true, 0)
+  ["*", "! a"], "a"      => (true, 0)
+  ["a "], "a"            => (false, none)
+}
+
+test "an escaped name, as the only entry, selects itself and no other" (rest: Text, other: Text) {
+  name = each("", "!") + rest
+  selection = parse_selection([escape(name)])
+  expect selection.selects(name)
+  expect selection.selects(other) == (other == name)
+}
+
+fn mistake(entries: [Text]) -> EntryError? {
+  _ = parse_selection(entries) catch e { return e }
+  none
+}
+
+test "the first faulty entry is reported, at a position that counts its !" {
+  expect mistake(["*.c", "!src/[ab", "[z-a]"])
+    == EntryError { entry: 1, problem: :in_pattern(:unclosed_bracket), position: 5 }
+  expect mistake(["*.c", "!src", "é[z-a]"])
+    == EntryError { entry: 2, problem: :in_pattern(:backward_range), position: 2 }
+  expect mistake([`a{`, "!["])
+    == EntryError { entry: 0, problem: :in_pattern(:unclosed_brace), position: 1 }
+}
+
+test "an exclusion can't come first, whatever else is wrong" {
+  expected = EntryError { entry: 0, problem: :exclusion_first, position: 0 }
+  expect mistake(["!*.o", "**"]) == expected
+  expect mistake(["![a"]) == expected
+  expect mistake(["!", "["]) == expected
+}
+
+test "a faulty entry prints its number, its problem and its position" {
+  expect mistake(["*.c", "!src/[ab"]).map(e => "{e}") == "entry 1: unclosed [ at position 5"
+  expect mistake(["!*.o"]).map(e => "{e}") == "entry 0: an exclusion comes first, at position 0"
+}

@@ -1,0 +1,107 @@
+// Compares selections with a plain model, which matches each of a path's folders afresh.
+import wildpath { Pattern, parse_selection }
+
+data Entry { text: Text, is_exclusion: Bool, pattern: Pattern }
+
+fn entry_of(text: Str) -> Entry {
+  rest = text.strip_prefix("!")
+  Entry { text, is_exclusion: rest is not none, pattern: wildpath.parse(rest else text) }
+}
+
+// Each folder is returned without its final slash.
+fn folders_of(path: Str) -> List<Text> {
+  names = path.split('/').list()
+  var folders = List<Text>()
+  for index in 0..names.size - 1 {
+    if names[index] is not ("" | "." | "..") { folders.push(names[..index + 1].join("/")) }
+  }
+
+  folders
+}
+
+fn Entry.excludes_a_folder(self, path: Str) -> Bool {
+  @is_exclusion
+    and folders_of(path).any(folder => @pattern.matches(folder) or @pattern.matches("{folder}/"))
+}
+
+fn deciding_entry(entries: [Entry], path: Str) -> Int? {
+  var latest: Int? = none
+  for number, entry in entries {
+    if entry.pattern.matches(path) or entry.excludes_a_folder(path) { latest = number }
+  }
+
+  latest
+}
+
+// Every path of up to three of these names.
+fn all_paths() -> List<Text> {
+  names: List<Text> = ["", ".", "..", "a", ".é"]
+  pairs = names.flat_map(first => names.map(second => "{first}/{second}"))
+  names + pairs + pairs.flat_map(pair => names.map(third => "{pair}/{third}"))
+}
+
+const paths = all_paths()
+
+fn check_against_model(texts: [Text]) {
+  selection = parse_selection(texts)
+  entries = texts.map(text => entry_of(text))
+  for path in paths {
+    decider = deciding_entry(entries, path)
+    expect selection.deciding_entry(path) == decider
+    expect selection.selects(path) == (decider is some(at) and not entries[at].is_exclusion)
+  }
+}
+
+table Token  | text: Str {
+  a          | "a"
+  dot        | "."
+  wide       | "é"
+  slash      | "/"
+  folder     | "a/"
+  star       | "*"
+  any_folder | "**/"
+  anything   | "**"
+  choice     | `{,../,.é/}`
+  nothing    | `[\/]`
+}
+
+data Drawn { is_exclusion: Bool, tokens: List<Token> }
+
+// A long pattern would match none of the paths, so only the first few tokens are written.
+fn Drawn.text(self) -> Text {
+  (if @is_exclusion { "!" } else { "" }) + @tokens.first_items(4).map(token => token.text).join("")
+}
+
+type DrawnList = List<Drawn> where it.size <= 6
+
+fn texts_of(first: [Token], rest: [Drawn]) -> List<Text> {
+  ([Drawn { is_exclusion: false, tokens: first }] + rest).map(drawn => drawn.text())
+}
+
+test "every exclusion of up to three tokens agrees with the model" {
+  tokens = [each(Token.all), each(Token.all), each(Token.all)]
+  for count in 0..=3 {
+    check_against_model(["**", Drawn { is_exclusion: true, tokens: tokens[..count] }.text()])
+  }
+}
+
+test "generated lists agree with the model" (first: List<Token>, rest: DrawnList) {
+  check_against_model(texts_of(first, rest))
+  check_against_model(["**"] + texts_of(first, rest))
+}
+
+test "an exclusion never adds a path, and an inclusion never takes one away, wherever it goes" (
+  first: List<Token>,
+  rest: DrawnList,
+  extra: Drawn,
+) {
+  texts = texts_of(first, rest)
+  before = parse_selection(texts)
+  for at in Int(extra.is_exclusion)..=texts.size {
+    after = parse_selection(texts[..at] + [extra.text()] + texts[at..])
+    for path in paths {
+      expect after.selects(path) == before.selects(path)
+        or after.selects(path) != extra.is_exclusion
+    }
+  }
+}
