@@ -4,6 +4,7 @@
 //     tests = wildpath.parse_selection(["**/*.test.js", "!**/node_modules"])
 //     tests.selects("src/a.test.js")                  // true
 //     tests.deciding_entry("node_modules/x.test.js")  // 1
+//     tests.can_skip("web/node_modules")              // true
 part of wildpath
 
 // A parsed list of entries, which can be used on any number of paths.
@@ -44,6 +45,21 @@ pub fn Selection.deciding_entry(self, path: Str) -> Int? {
   @entries.find_last_where(entry => {
     matcher.matches(entry.pattern.segments, chars) or entry.excludes_a_folder(chars)
   })
+}
+
+// Returns true if each inclusion would skip the folder alone, or has a later exclusion that matches
+// the folder or one above it. Nothing below it is then selected. Its final slash is optional.
+pub fn Selection.can_skip(self, folder: Str) -> Bool {
+  prefix = prefix_below(folder) else return false
+  for entry in reverse @entries {
+    // This overrules every earlier inclusion, and the later ones have been ruled out.
+    if entry.excludes_a_folder(prefix) { return true }
+    if not entry.is_exclusion and not matcher.rules_out(entry.pattern.segments, prefix) {
+      return false
+    }
+  }
+
+  true
 }
 
 fn Entry.excludes_a_folder(self, path: [Char]) -> Bool {

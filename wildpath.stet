@@ -80,11 +80,17 @@ pub fn Pattern.can_skip(self, folder: Str) -> Bool {
     meaning.has_match_after(@segments, below)
   }
 
+  prefix = prefix_below(folder) else return false
+  matcher.rules_out(@segments, prefix)
+}
+
+// Returns what every path below the folder begins with, or none for the top.
+fn prefix_below(folder: Str) -> List<Char>? {
   // Walkers use all of these for the top, and may leave them out of the paths below it.
-  if folder == "" or folder == "." or folder == "./" { return false }
+  if folder == "" or folder == "." or folder == "./" { return none }
 
   prefix = if folder.ends_with("/") { "{folder}" } else { "{folder}/" }
-  matcher.rules_out(@segments, prefix.char_list())
+  prefix.char_list()
 }
 
 // Returns every folder where a search should start, in code point order. These are the bases of the

@@ -95,3 +95,38 @@ test "a faulty entry prints its number, its problem and its position" {
   expect mistake(["*.c", "!src/[ab"]).map(e => "{e}") == "entry 1: unclosed [ at position 5"
   expect mistake(["!*.o"]).map(e => "{e}") == "entry 0: an exclusion comes first, at position 0"
 }
+
+fn skips(entries: [Text], folder: Str) -> Bool { parse_selection(entries).can_skip(folder) }
+
+test skips {
+  tests, "node_modules"           => true
+  tests, "web/node_modules/p/"    => true
+  tests, ".git"                   => true
+  tests, "src"                    => false
+  tests, "web/.git"               => false
+  all_but_build, "build/obj"      => true
+  all_but_build, "build/docs/img" => true
+  all_but_build, "drafts"         => true
+  all_but_build, "build"          => false
+  all_but_build, "build/docs"     => false
+  ["**/*.c", "!**/*.c"], "old.c"  => true
+  ["**/*.c", "!**/*.c"], "src"    => false
+  roots, "./src/.cache"           => true
+  roots, ".."                     => false
+  roots, "/"                      => false
+}
+
+test "a list that selects nothing skips a folder, but never the top" {
+  lists: List<List<Text>> = [["**", "!**"], []]
+  entries = each(lists)
+  expect skips(entries, "a")
+  expect not skips(entries, each("", ".", "./"))
+}
+
+test "a path can be 50,000 folders deep" {
+  deep = "a/".repeat(50_000)
+  entries: List<Text> = ["**", "!**/b"]
+  expect decide(entries, "{deep}x") == (true, 0)
+  expect decide(entries, "{deep}b/x") == (false, 1)
+  expect not skips(entries, deep)
+}

@@ -33,6 +33,17 @@ fn deciding_entry(entries: [Entry], path: Str) -> Int? {
   latest
 }
 
+fn can_skip(entries: [Entry], folder: Str) -> Bool {
+  if folder is "" | "." | "./" { return false }
+  with_slash = folder.trim_suffix("/") + "/"
+  for number, entry in entries {
+    is_overruled = entries[number + 1..].any(later => later.excludes_a_folder(with_slash))
+    if not (entry.is_exclusion or entry.pattern.can_skip(folder) or is_overruled) { return false }
+  }
+
+  true
+}
+
 // Every path of up to three of these names.
 fn all_paths() -> List<Text> {
   names: List<Text> = ["", ".", "..", "a", ".é"]
@@ -49,6 +60,13 @@ fn check_against_model(texts: [Text]) {
     decider = deciding_entry(entries, path)
     expect selection.deciding_entry(path) == decider
     expect selection.selects(path) == (decider is some(at) and not entries[at].is_exclusion)
+    expect selection.can_skip(path) == can_skip(entries, path)
+
+    // A walker can come to what's selected.
+    if not selection.selects(path) { continue }
+    for at, byte in path.bytes {
+      if byte == '/' { expect not selection.can_skip(path[..at + 1]) }
+    }
   }
 }
 
