@@ -5,6 +5,7 @@
 //     tests.selects("src/a.test.js")                  // true
 //     tests.deciding_entry("node_modules/x.test.js")  // 1
 //     tests.can_skip("web/node_modules")              // true
+//     tests.bases()                                   // [""]
 part of wildpath
 
 // A parsed list of entries, which can be used on any number of paths.
@@ -60,6 +61,25 @@ pub fn Selection.can_skip(self, folder: Str) -> Bool {
   }
 
   true
+}
+
+// Returns every folder where a search should start. These are the bases that the inclusions would
+// have as alternatives of one pattern, less those that can be skipped. It fails if there are more
+// than 1,000 before any is left out.
+pub fn Selection.bases(self) -> List<Text> fails TooManyBases {
+  walks.choose_starts(pool_bases(@entries)).filter(start => not @can_skip(start))
+}
+
+// Returns the different own bases of all the inclusions' alternatives.
+fn pool_bases(entries: [Entry]) -> Set<Text> fails TooManyBases {
+  var pool = Set<Text>()
+  for entry in entries {
+    if entry.is_exclusion { continue }
+    pool.add_all(own_bases.find(entry.pattern.segments, max_bases))
+    if pool.size > max_bases { fail TooManyBases { limit: max_bases } }
+  }
+
+  pool
 }
 
 fn Entry.excludes_a_folder(self, path: [Char]) -> Bool {

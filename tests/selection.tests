@@ -1,5 +1,5 @@
 // Tests selections on examples.
-import wildpath { EntryError, escape, parse_selection }
+import wildpath { EntryError, TooManyBases, escape, parse_selection }
 
 const tests: List<Text> = ["**/*.test.js", "!**/node_modules", "!.git/"]
 const all_but_build: List<Text> = ["**", "!build/**", "build/docs/*.html", "!**/draft*"]
@@ -129,4 +129,30 @@ test "a path can be 50,000 folders deep" {
   expect decide(entries, "{deep}x") == (true, 0)
   expect decide(entries, "{deep}b/x") == (false, 1)
   expect not skips(entries, deep)
+}
+
+const digit = `{0,1,2,3,4,5,6,7,8,9}`
+const thousand = digit.repeat(3)
+
+fn bases_of(entries: [Text]) -> List<Text> { parse_selection(entries).bases() }
+
+test bases_of {
+  all_but_build           => [""]
+  ["src/ui/*", "docs/**", "src/*.c", "../lib/*", "!docs", "!out/**"] => ["../lib/", "src/"]
+  []                      => []
+  ["**", "./*", "!**"]    => ["", "./"]
+  ["a/**", "!a", "a/b/*"] => ["a/"]
+  [`a/[\/]`, "b/*"]       => ["b/"]
+}
+
+test "the inclusions can have 1,000 different bases in all, and exclusions don't count" {
+  expect bases_of(["{thousand}/*", "000/*.c"]) == List.filled_by(1000, n => "{n.zero_pad(3)}/")
+  expect bases_of(["**", "!{thousand}{digit}/*"]) == [""]
+}
+
+test "1,001 bases are too many, even if they'd be left out, but the list still selects" {
+  expect bases_of(["{thousand}/*", "*"]) fails TooManyBases { limit: 1000 }
+  expect decide(["{thousand}/*", "*"], "123/x") == (true, 0)
+  expect bases_of(["{thousand}/*", "x/*", "!x"]) fails TooManyBases { limit: 1000 }
+  expect bases_of(["a/*", "{thousand}{digit}/*"]) fails TooManyBases { limit: 1000 }
 }

@@ -44,6 +44,13 @@ fn can_skip(entries: [Entry], folder: Str) -> Bool {
   true
 }
 
+// The inclusions have no commas or closing braces of their own, so they can be put in braces.
+fn bases(entries: [Entry]) -> List<Text> {
+  inclusions = entries.filter(entry => not entry.is_exclusion).map(entry => entry.text)
+  pooled = wildpath.parse("\{{inclusions.join(",")}}").bases()
+  pooled.filter(base => not can_skip(entries, base))
+}
+
 // Every path of up to three of these names.
 fn all_paths() -> List<Text> {
   names: List<Text> = ["", ".", "..", "a", ".é"]
@@ -56,6 +63,8 @@ const paths = all_paths()
 fn check_against_model(texts: [Text]) {
   selection = parse_selection(texts)
   entries = texts.map(text => entry_of(text))
+  starts = selection.bases()
+  expect starts == bases(entries)
   for path in paths {
     decider = deciding_entry(entries, path)
     expect selection.deciding_entry(path) == decider
@@ -64,6 +73,7 @@ fn check_against_model(texts: [Text]) {
 
     // A walker can come to what's selected.
     if not selection.selects(path) { continue }
+    expect starts.any(start => path.starts_with(start))
     for at, byte in path.bytes {
       if byte == '/' { expect not selection.can_skip(path[..at + 1]) }
     }
