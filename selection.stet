@@ -82,6 +82,25 @@ fn pool_bases(entries: [Entry]) -> Set<Text> fails TooManyBases {
   pool
 }
 
+// Returns the deepest folder that the `base` of every inclusion begins with, so every selected path
+// does too. A walk from it can miss files, so it's only for when `bases` fails.
+pub fn Selection.base(self) -> Text {
+  var shared: Text? = none
+  for entry in @entries {
+    if entry.is_exclusion { continue }
+    own = entry.pattern.base()
+    shared = if shared is some(earlier) { shared_folder(earlier, own) } else { own }
+  }
+
+  shared else ""
+}
+
+fn shared_folder(first: Str, second: Str) -> Text {
+  common = first.common_prefix(second)
+  slash = common.find_last('/') else return ""
+  common[..slash + 1]
+}
+
 fn Entry.excludes_a_folder(self, path: [Char]) -> Bool {
   @is_exclusion and matcher.matches_a_folder(@pattern.segments, path)
 }

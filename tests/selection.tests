@@ -156,3 +156,14 @@ test "1,001 bases are too many, even if they'd be left out, but the list still s
   expect bases_of(["{thousand}/*", "x/*", "!x"]) fails TooManyBases { limit: 1000 }
   expect bases_of(["a/*", "{thousand}{digit}/*"]) fails TooManyBases { limit: 1000 }
 }
+
+fn base_of(entries: [Text]) -> Text { parse_selection(entries).base() }
+
+test base_of {
+  ["src/ui/*", "!docs"]                  => "src/ui/"
+  ["src/ui/*", "src/util/*", "src/ui/a"] => "src/"
+  ["é/*", "è/*"]                         => ""
+  ["*", "src/*"]                         => ""
+  ["/etc/*", "/var/*"]                   => "/"
+  []                                     => ""
+}

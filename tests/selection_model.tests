@@ -63,6 +63,7 @@ const paths = all_paths()
 fn check_against_model(texts: [Text]) {
   selection = parse_selection(texts)
   entries = texts.map(text => entry_of(text))
+  base = selection.base()
   starts = selection.bases()
   expect starts == bases(entries)
   for path in paths {
@@ -73,7 +74,7 @@ fn check_against_model(texts: [Text]) {
 
     // A walker can come to what's selected.
     if not selection.selects(path) { continue }
-    expect starts.any(start => path.starts_with(start))
+    expect path.starts_with(base) and starts.any(start => path.starts_with(start))
     for at, byte in path.bytes {
       if byte == '/' { expect not selection.can_skip(path[..at + 1]) }
     }
