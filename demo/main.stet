@@ -1,44 +1,48 @@
-// A program that uses the package. It starts in each of the pattern's bases, and enters only the
-// folders that could hold a match.
+// A program that uses the package. It starts in each of the selection's bases, and enters only the
+// folders that can't be skipped.
 import cli
 import io
-import wildpath { Pattern }
+import wildpath { Selection }
 
-// Lists the files in a folder that match a pattern.
-data Options { folder: cli.File, pattern: Text }
+type Entries = List<Text> where it.size > 0
 
-Options is cli.Cli { folder as "FOLDER", pattern as "PATTERN" }
+// Lists the files in a folder that the entries select. Each entry is a pattern to include, or a !
+// and a pattern to exclude. The last one that applies to a file decides.
+data Options { folder: cli.File, entries: Entries }
 
-fn matches_below(root: Path, base: Str, pattern: Pattern) -> List<Text> {
+Options is cli.Cli { folder as "FOLDER", entries as "ENTRY" }
+
+fn selected_below(root: Path, base: Str, selection: Selection) -> List<Text> {
   // A pattern is free to begin with / or .., so it's up to the walker to refuse those.
   start = if base.is_empty() { root } else { root.resolve_inside(base) }
   if io.stat(start)?.kind != :folder { return [] }
 
   var paths = List<Text>()
-  for entry in io.walk(start, enter: folder => not pattern.can_skip(base + folder)) {
+  for entry in io.walk(start, enter: folder => not selection.can_skip(base + folder)) {
     path = base + entry.name
-    if entry.stat.kind is :file and pattern.matches(path) { paths.push(path) }
+    if entry.stat.kind is :file and selection.selects(path) { paths.push(path) }
   }
 
   paths
 }
 
-fn print_matches(root: Path, pattern: Pattern) {
-  bases: List<Text> = pattern.bases() catch e {
+fn print_selected(root: Path, selection: Selection) {
+  bases: List<Text> = selection.bases() catch e {
     Log.line("demo: files may be missed, since {e}")
-    [pattern.base()]
+    base = selection.base()
+    if selection.can_skip(base) { [] } else { [base] }
   }
 
   // Nothing is printed until every walk has ended, so a base that's refused leaves no partial list.
-  paths = bases.flat_map(base => matches_below(root, base, pattern))
+  paths = bases.flat_map(base => selected_below(root, base, selection))
   for path in paths { Console.print(path) }
 }
 
 fn main() -> u8 {
   options = cli.read<Options>("demo") catch e { return cli.report(e) }
-  pattern = wildpath.parse(options.pattern) catch e { return io.report(2, "demo: {e}") }
+  selection = wildpath.parse_selection(options.entries) catch e { return io.report(2, "demo: {e}") }
   root = options.folder.path()
   if io.stat(root)?.kind != :folder { return io.report(1, "demo: {root} isn't a folder") }
-  print_matches(root, pattern)
+  print_selected(root, selection)
   0
 }

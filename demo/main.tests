@@ -20,7 +20,7 @@ test "the demo lists the files that match" with scenarios {
 test "the demo refuses a bad pattern, and one that leaves the folder" with scenarios {
   with_project(() => {
     expect run_command("project src/[ab")
-      == CommandResult { exit_code: 2, stderr: "demo: unclosed [ at position 4\n" }
+      == CommandResult { exit_code: 2, stderr: "demo: entry 0: unclosed [ at position 4\n" }
     expect run_command("project/src ../docs/*").exit_code == 1
   })
 }
@@ -109,5 +109,57 @@ test "a walk follows no link below its base, and comes to no dots after a wildca
   with_links(() => {
     expect run_command(`project {*.md,link/*}`) == CommandResult { stdout: "top.md\n" }
     expect run_command(`project */{.,..}/*`) == CommandResult {}
+  })
+}
+
+fn with_build(scene: fn()) {
+  names = ["a.c", "build/docs/a.html", "build/docs/draft.html", "build/obj/a.o"]
+  paths: List<Text> = names.map(name => "project/{name}")
+  scenarios.run(main, autostart: false, files: paths.map(path => (path[..], ""[..])), scene)
+}
+
+test "the demo lists what a list selects, and enters no folder that can be skipped" with scenarios {
+  with_build(() => {
+    // A walk that tried to list this folder would fail.
+    file_details.chmod("project/build/obj", 0)
+    expect run_command("project **").exit_code == 1
+
+    expect run_command("project ** !build/** build/docs/*.html !**/draft*")
+      == CommandResult { stdout: "a.c\nbuild/docs/a.html\n" }
+    expect run_command("project build/obj/* !build") == CommandResult {}
+  })
+}
+
+test "the demo needs an entry, and prints only the error if one is faulty" with scenarios {
+  comes_first = "demo: entry 0: an exclusion comes first, at position 0\n"
+  with_build(() => {
+    expect run_command("project *.c !src/[ab [z-a]")
+      == CommandResult { exit_code: 2, stderr: "demo: entry 1: unclosed [ at position 5\n" }
+    expect run_command("project !*.o **") == CommandResult { exit_code: 2, stderr: comes_first }
+    expect run_command("project ![a") == CommandResult { exit_code: 2, stderr: comes_first }
+    expect run_command("project").exit_code == 2
+  })
+}
+
+test "the demo treats the bases of a list as it does a pattern's" with scenarios {
+  with_links(() => {
+    expect run_command("project link/* gone/* docs/* ./src/* docs/*.md")
+      == CommandResult { stdout: "./src/a.c\ndocs/b.md\nlink/r.txt\n" }
+    expect run_command("project *.md link/*") == CommandResult { stdout: "top.md\n" }
+    expect run_command("project docs/* ../lib/*")
+      == CommandResult { exit_code: 1, stderr: "error: it has .. as one of its parts\n" }
+    expect run_command("project docs/* ../lib/* !../lib") == CommandResult { stdout: "docs/b.md\n" }
+  })
+}
+
+test "with too many bases, a list is walked from the one they share, unless that can be skipped"
+    with scenarios {
+  many = `{a,b}`.repeat(10)
+  stderr = "demo: files may be missed, since the pattern has more than 1000 different bases\n"
+  with_links(() => {
+    expect run_command("project link/{many}/* link/*")
+      == CommandResult { stdout: "link/r.txt\n", stderr }
+    expect run_command("project out/{many}/*").exit_code == 1
+    expect run_command("project out/{many}/* !out") == CommandResult { stderr }
   })
 }
