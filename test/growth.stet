@@ -73,6 +73,30 @@ fn check_shape(shape: Shape) {
   check("skip {shape}, by folder", size => not patterns[0].can_skip(paths[size]))
 }
 
+// Every entry is tried on the whole path, since none of them applies to it.
+fn check_selection(name: Str, lists: [List<Text>]) {
+  selections = lists.map(entries => wildpath.parse_selection(entries))
+  paths = [path_of(16), path_of(16 * scale)]
+  check("select {name}, by list", size => selections[size].deciding_entry(paths[0]) is none)
+  check("select {name}, by path", size => selections[0].deciding_entry(paths[size]) is none)
+  check("skip {name}, by list", size => not selections[size].can_skip(paths[0]))
+  check("skip {name}, by folder", size => not selections[0].can_skip(paths[size]))
+}
+
+fn check_selections() {
+  counts = [50, 50 * scale]
+  for shape in [Shape.combinations, :folders, :alternatives] {
+    check_selection("excluding {shape}", counts.map(count => ["**/b", "!" + shape.text(count)]))
+  }
+
+  entries: List<Text> = ["!**/b", `**/[\/]`, "!", "b/*"]
+  lists = counts.map(count => ["**/b"] + entries.repeat(count))
+  check_selection("many entries", lists)
+
+  selections = lists.map(list => wildpath.parse_selection(list + ["../*"]))
+  check("bases of many entries", size => (selections[size].bases().size == 2) catch _ { false })
+}
+
 type Nesting = side_by_side | in_first | in_second
 
 // It has no wildcards, and its alternatives differ only in length, so `base` can't stop early.
@@ -137,6 +161,7 @@ fn main() {
     for shape in Shape.all { check_shape(shape) }
     for nesting in Nesting.all { check_bases(nesting) }
     for nesting in Nesting.all { check_too_many_bases(nesting) }
+    check_selections()
     check_few_bases()
     check_names()
   })

@@ -2,11 +2,15 @@
 // would take hours if braces were expanded, or if matching or parsing backtracked. The limits are
 // ten times what an unoptimized run takes, or more, and growth.stet is the finer check.
 import tasks
-import wildpath
+import wildpath { EntryError, ParseError }
 
 data WrongAnswer { name: Text }
 
-fn check(name: Str, limit: Duration, is_right: concurrent fn() -> Bool fails wildpath.ParseError) {
+fn check(
+  name: Str,
+  limit: Duration,
+  is_right: concurrent fn() -> Bool fails ParseError | EntryError,
+) {
   start = Clock.monotonic()
   if not tasks.isolated(limits: tasks.Limits { cpu: :total(limit) }, is_right) {
     fail WrongAnswer { name }
@@ -72,5 +76,19 @@ fn main() {
     name = `[*]/{?,\}é`.repeat(100_000)
     pattern = wildpath.parse(wildpath.escape(name))
     pattern.matches(name) and pattern.base().size == name.size - `{?,\}é`.size
+  })
+
+  check("a selection on a path that's 50,000 folders deep", 2s, () => {
+    selection = wildpath.parse_selection(["**", "!**/b"])
+    deep = "a/".repeat(50_000)
+    selection.deciding_entry("{deep}x") == 0
+      and selection.deciding_entry("{deep}b/x") == 1
+      and not selection.can_skip(deep)
+  })
+
+  check("10,000 entries against 100 paths, and their 100 bases", 15s, () => {
+    selection = wildpath.parse_selection(paths[..10_000].map(path => wildpath.escape(path)))
+    paths[9_950..10_050].count(path => selection.selects(path)) == 50
+      and ((selection.bases().size == 100) catch _ { false })
   })
 }
