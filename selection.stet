@@ -16,43 +16,75 @@ type Entry { pattern: Pattern, is_exclusion: Bool }
 // Fails at the first entry that has a mistake. The empty list is valid, and selects nothing.
 pub fn parse_selection(texts: [Text]) -> Selection fails EntryError {
   var entries = List<Entry>()
-  for number, text in texts { entries.push(parse_entry(number, text)) }
+  for number, text in texts { entries.push(parse_entry(number, text.char_list())) }
   Selection { entries }
 }
 
-fn parse_entry(number: Size, text: Str) -> Entry fails EntryError {
-  is_exclusion = text.starts_with("!")
+fn parse_entry(number: Size, text: [Char]) -> Entry fails EntryError {
+  is_exclusion = text.first() == '!'
   if is_exclusion and number == 0 {
     fail EntryError { entry: number, problem: :exclusion_first, position: 0 }
   }
 
   start = Int(is_exclusion)
-  pattern = parse(text[start..]) catch e {
+  segments = parser.parse(text[start..]) catch e {
+    proof mistake_lemmas.mistakes_point_at_cause(text[start..], 0, 0, 0)
     fail EntryError { entry: number, problem: :in_pattern(e.problem), position: start + e.position }
   }
 
-  Entry { pattern, is_exclusion }
+  Entry { pattern: Pattern { segments }, is_exclusion }
 }
 
 // Returns whether the last entry that applies to the path is an inclusion.
 pub fn Selection.selects(self, path: Str) -> Bool {
+  claim terminates
+  claim result == is_selected(@entries, path.char_list())
+
   @deciding_entry(path) is some(number) and not @entries[number].is_exclusion
 }
 
 // Returns the number of the last entry that applies to the path, or none if none does. An inclusion
 // applies if it matches the path, and an exclusion if it matches the path or one of its folders.
 pub fn Selection.deciding_entry(self, path: Str) -> Int? {
+  claim terminates
+  claim if result is some(number) {
+    is_last_to_apply(@entries, number, path.char_list())
+  } else {
+    every entry in @entries { not applies(entry, path.char_list()) }
+  }
+
   chars = path.char_list()
-  @entries.find_last_where(entry => {
-    matcher.matches(entry.pattern.segments, chars) or entry.excludes_a_folder(chars)
-  })
+  @entries.find_last_where(entry => entry.applies_to(chars))
 }
 
 // Returns true if each inclusion would skip the folder alone, or has a later exclusion that matches
 // the folder or one above it. Nothing below it is then selected. Its final slash is optional.
 pub fn Selection.can_skip(self, folder: Str) -> Bool {
+  claim terminates
+  claim every path: Text {
+    if result and is_below(path, folder) { not @selects(path) }
+  } by {
+    if result and prefix_below(folder) is some(start) and is_below(path, folder) {
+      prove start.is_prefix_of(path.char_list())
+      nothing_is_selected_below(@entries, start, path.char_list())
+    }
+  }
+
+  claim result
+    == (prefix_below(folder) is some(start) and every number, entry in @entries {
+      entry.is_exclusion or entry.pattern.can_skip(folder) or is_overruled(@entries, number, start)
+    })
+
   prefix = prefix_below(folder) else return false
-  for entry in reverse @entries {
+  for at, entry in reverse @entries {
+    invariant every done in at..@entries.size {
+      if @entries[done].is_exclusion {
+        not meaning.is_folder_match(@entries[done].pattern.segments, prefix)
+      } else {
+        matcher.rules_out(@entries[done].pattern.segments, prefix)
+      }
+    }
+
     // This overrules every earlier inclusion, and the later ones have been ruled out.
     if entry.excludes_a_folder(prefix) { return true }
     if not entry.is_exclusion and not matcher.rules_out(entry.pattern.segments, prefix) {
@@ -99,6 +131,12 @@ fn shared_folder(first: Str, second: Str) -> Text {
   common = first.common_prefix(second)
   slash = common.find_last('/') else return ""
   common[..slash + 1]
+}
+
+fn Entry.applies_to(self, path: [Char]) -> Bool {
+  claim result == applies(self, path)
+
+  matcher.matches(@pattern.segments, path) or @excludes_a_folder(path)
 }
 
 fn Entry.excludes_a_folder(self, path: [Char]) -> Bool {

@@ -10,7 +10,7 @@
 
 pub module
 
-part selection
+part selection, core/proofs/selection
 
 // Patterns and paths come from outside, so none of them may crash the caller.
 must not panic
@@ -21,6 +21,7 @@ import ./core/grammar
 import ./core/layout
 import ./core/matcher
 import ./core/meaning
+import ./core/mistake_lemmas
 import ./core/own_bases
 import ./core/parser
 import ./core/segments { Segment, leads_forward, separator, starts_with_literals }

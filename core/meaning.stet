@@ -39,6 +39,23 @@ pub spec fn starts_name(path: [Char], position: Int) -> Bool {
   position == 0 or (0 < position <= path.size and path[position - 1] == '/')
 }
 
+// There's a slash at `at`, after a name that isn't empty, `.` or `..`.
+pub spec fn ends_folder(path: [Char], at: Int) -> Bool {
+  path.get(at) == '/'
+    and not starts_name(path, at)
+    and not (path.get(at - 1) == '.' and starts_name(path, at - 1))
+    and not (path.get(at - 1) == '.' and path.get(at - 2) == '.' and starts_name(path, at - 2))
+}
+
+// Whether one of the path's folders matches, with or without its final slash.
+pub spec fn is_folder_match(segments: [Segment], path: [Char]) -> Bool {
+  any at in 0..path.size { is_folder_match_at(segments, path, at) }
+}
+
+pub spec fn is_folder_match_at(segments: [Segment], path: [Char], at: Int) -> Bool {
+  ends_folder(path, at) and (is_match(segments, path[..at]) or is_match(segments, path[..at + 1]))
+}
+
 // Whether some path that begins with `prefix` matches.
 pub spec fn has_match_after(segments: [Segment], prefix: [Char]) -> Bool {
   any path: List<Char> { prefix.is_prefix_of(path) and is_match(segments, path) }
@@ -101,6 +118,19 @@ pub proof fn match_has_a_base(segments: [Segment], at: Int, path: [Char], positi
     match_has_a_base(segments, if takes_target { target } else { at + 1 }, path, position)
   } else if segments.get(at) is some(:literal(_)) {
     match_has_a_base(segments, at + 1, path, position + 1)
+  }
+}
+
+// A path has all the folders that its beginning has.
+pub proof fn folders_are_kept(segments: [Segment], prefix: [Char], path: [Char]) {
+  require prefix.is_prefix_of(path)
+
+  claim if is_folder_match(segments, prefix) { is_folder_match(segments, path) }
+
+  prove every at in 0..prefix.size {
+    is_folder_match_at(segments, prefix, at) == is_folder_match_at(segments, path, at)
+  } by {
+    prove prefix[..at] == path[..at] and prefix[..at + 1] == path[..at + 1]
   }
 }
 

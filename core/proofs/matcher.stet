@@ -135,6 +135,50 @@ proof fn reading_keeps_matches(segments: [Segment], before: [State], char: Char,
   }
 }
 
+// These are the states that a match may be in once it has read `text`.
+spec fn follows(segments: [Segment], states: [State], text: [Char]) -> Bool {
+  is_closed(segments, states, starts_name(text, text.size)) and every path: List<Char> {
+    if text.is_prefix_of(path) {
+      any_fits(segments, states, path, text.size) == is_match(segments, path)
+    }
+  }
+}
+
+proof fn follows_one_more(
+  segments: [Segment],
+  before: [State],
+  after: [State],
+  text: [Char],
+  at: Int,
+) {
+  require 0 <= at < text.size, follows(segments, before, text[..at])
+  require is_one_char_on(segments, before, text[at], after),
+    is_closed(segments, after, text[at] == '/')
+
+  claim follows(segments, after, text[..at + 1])
+}
+
+proof fn end_means_match(segments: [Segment], states: [State], text: [Char]) {
+  require leads_forward(segments), follows(segments, states, text), text.size <= max_size
+  require segments.size <= max_size, every state in states { state.at <= segments.size }
+
+  claim states.has(State { at: segments.size }) == is_match(segments, text)
+
+  closed_set_fits_directly(segments, states, text, text.size)
+}
+
+proof fn no_later_folder(segments: [Segment], states: [State], path: [Char], read: Int) {
+  require 0 <= read <= path.size <= max_size,
+    follows(segments, states, path[..read]),
+    states.is_empty()
+
+  claim every at in read..path.size { not is_folder_match_at(segments, path, at) }
+
+  prove every end in read..=path.size { not is_match(segments, path[..end]) } by {
+    prove path[..read].is_prefix_of(path[..end])
+  }
+}
+
 // The state isn't the end, and can't read any other character.
 spec fn reads_only(segments: [Segment], state: State, char: Char) -> Bool {
   state.at < segments.size

@@ -1,0 +1,47 @@
+// What a parsed selection selects, and why its answers agree with each other.
+part of wildpath
+
+spec fn applies(entry: Entry, path: [Char]) -> Bool {
+  opaque
+
+  meaning.is_match(entry.pattern.segments, path)
+    or (entry.is_exclusion and meaning.is_folder_match(entry.pattern.segments, path))
+}
+
+spec fn is_last_to_apply(entries: [Entry], number: Int, path: [Char]) -> Bool {
+  0 <= number < entries.size
+    and applies(entries[number], path)
+    and every later in number + 1..entries.size { not applies(entries[later], path) }
+}
+
+spec fn is_selected(entries: [Entry], path: [Char]) -> Bool {
+  any number, entry in entries {
+    not entry.is_exclusion and is_last_to_apply(entries, number, path)
+  }
+}
+
+// An exclusion after this entry matches one of the path's folders.
+spec fn is_overruled(entries: [Entry], number: Int, path: [Char]) -> Bool {
+  any later, entry in entries {
+    number < later and entry.is_exclusion and meaning.is_folder_match(entry.pattern.segments, path)
+  }
+}
+
+proof fn nothing_is_selected_below(entries: [Entry], prefix: [Char], path: [Char]) {
+  require prefix.is_prefix_of(path)
+  require every number, entry in entries {
+    entry.is_exclusion
+      or not meaning.is_match(entry.pattern.segments, path)
+      or is_overruled(entries, number, prefix)
+  }
+
+  claim not is_selected(entries, path)
+
+  prove every entry in entries {
+    if meaning.is_folder_match(entry.pattern.segments, prefix) {
+      meaning.is_folder_match(entry.pattern.segments, path)
+    }
+  } by {
+    meaning.folders_are_kept(entry.pattern.segments, prefix, path)
+  }
+}
