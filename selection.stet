@@ -99,26 +99,136 @@ pub fn Selection.can_skip(self, folder: Str) -> Bool {
 // have as alternatives of one pattern, less those that can be skipped. It fails if there are more
 // than 1,000 before any is left out.
 pub fn Selection.bases(self) -> List<Text> fails TooManyBases {
-  walks.choose_starts(pool_bases(@entries)).filter(start => not @can_skip(start))
+  spec own = included_bases(@entries)
+  claim terminates
+  claim fails == (meaning.without_repeats(own).size > 1000)
+  claim every path: Text {
+    if succeeds and @selects(path) {
+      any start in result { path.starts_with(start) }
+    }
+  }
+
+  // Each is an alternative's own base. Exactly one walk reaches an alternative's base, unless it
+  // would start in a folder that can be skipped.
+  claim if succeeds {
+    every start in result { own.has(start.char_list()) and not @can_skip(start) }
+  }
+
+  claim every base: Text {
+    if succeeds and own.has(base.char_list()) {
+      walks.is_reached_once(result, base) or any start: Text {
+        own.has(start.char_list()) and walks.reaches(start, base) and @can_skip(start)
+      }
+    }
+  }
+
+  claim if succeeds {
+    every at in 1..result.size { result[at - 1] < result[at] }
+  }
+
+  pool = pool_bases(@entries)
+  prove every base: Text {
+    if own.has(base.char_list()) { pool.has(base) }
+  } by {
+    prove every text in pool {
+      if text.char_list() == base.char_list() { text == base }
+    } by {
+      text_lemmas.same_chars(text, base)
+    }
+  }
+
+  prove every path: Text {
+    if @selects(path) {
+      any base in pool { path.starts_with(base) }
+    }
+  } by {
+    selected_has_a_base(@entries, path.char_list())
+    prove every base in pool {
+      path.starts_with(base) == base.char_list().is_prefix_of(path.char_list())
+    }
+  }
+
+  spec pooled = pool
+  starts = walks.choose_starts(pool)
+  prove every start in starts { start == "" or start.ends_with("/") } by {
+    prove meaning.is_folder(start.char_list())
+    if start != "" { text_lemmas.same_final_slash(start) }
+  }
+
+  kept = @without_skipped(starts)
+  prove every base in pooled {
+    walks.is_reached_once(kept, base)
+      or any start in starts { walks.reaches(start, base) and not kept.has(start) }
+  } by {
+    walks.fewer_starts(starts, kept, base)
+  }
+
+  kept
+}
+
+fn Selection.without_skipped(self, folders: [Text]) -> List<Text> {
+  proved require every at in 1..folders.size { folders[at - 1] < folders[at] }
+  claim every at in 1..result.size { result[at - 1] < result[at] }
+  claim every folder in result { folders.has(folder) and not @can_skip(folder) }
+  claim every folder in folders { result.has(folder) or @can_skip(folder) }
+
+  prove every j in 0..folders.size {
+    every i in 0..j { folders[i] < folders[j] }
+  }
+
+  folders.filter(folder => not @can_skip(folder))
 }
 
 // Returns the different own bases of all the inclusions' alternatives.
 fn pool_bases(entries: [Entry]) -> Set<Text> fails TooManyBases {
+  spec own = included_bases(entries)
+  claim fails == (meaning.without_repeats(own).size > max_bases)
+  claim if succeeds {
+    (every text in result { own.has(text.char_list()) }) and every base in own {
+      any text in result { text.char_list() == base }
+    }
+  }
+
   var pool = Set<Text>()
-  for entry in entries {
+  for number, entry in entries {
+    invariant pool.size <= max_bases and every text in pool { own.has(text.char_list()) }
+    invariant every done in entries[..number] {
+      if not done.is_exclusion {
+        every base in meaning.bases_from(done.pattern.segments, 0) {
+          any text in pool { text.char_list() == base }
+        }
+      }
+    }
+
     if entry.is_exclusion { continue }
+    proof pool_has_no_fewer(entries, entry)
     pool.add_all(own_bases.find(entry.pattern.segments, max_bases))
+    proof own_bases.set_is_counted(own, pool)
     if pool.size > max_bases { fail TooManyBases { limit: max_bases } }
   }
 
+  proof own_bases.set_is_counted(own, pool)
   pool
 }
 
 // Returns the deepest folder that the `base` of every inclusion begins with, so every selected path
 // does too. A walk from it can miss files, so it's only for when `bases` fails.
 pub fn Selection.base(self) -> Text {
+  claim terminates
+  claim every path: Text {
+    if @selects(path) { path.starts_with(result) }
+  }
+
   var shared: Text? = none
-  for entry in @entries {
+  for number, entry in @entries {
+    invariant every path: Text {
+      every done in @entries[..number] {
+        if not done.is_exclusion and applies(done, path.char_list()) {
+          shared is some(folder) and path.starts_with(folder)
+        }
+      }
+    }
+
     if entry.is_exclusion { continue }
     own = entry.pattern.base()
     shared = if shared is some(earlier) { shared_folder(earlier, own) } else { own }
@@ -128,6 +238,8 @@ pub fn Selection.base(self) -> Text {
 }
 
 fn shared_folder(first: Str, second: Str) -> Text {
+  claim first.starts_with(result) and second.starts_with(result)
+
   common = first.common_prefix(second)
   slash = common.find_last('/') else return ""
   common[..slash + 1]

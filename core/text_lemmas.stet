@@ -22,3 +22,21 @@ pub proof fn same_prefix(text: Str, start: Str) {
     utf8_back(text, start.bytes + rest.bytes)
   }
 }
+
+pub proof fn same_final_slash(text: Str) {
+  require text.char_list().last() == '/'
+
+  claim text.ends_with("/")
+
+  last_byte_is_slash(text)
+}
+
+proof fn last_byte_is_slash(bytes: [u8]) {
+  require is_utf8(bytes), utf8_chars(bytes).last() == Int('/')
+  decreases bytes.size
+
+  claim bytes.last() == '/'
+
+  rest = bytes[utf8_width(bytes[0])..]
+  if not rest.is_empty() { last_byte_is_slash(rest) }
+}

@@ -9,7 +9,16 @@ proof fn found_are_counted(segments: [Segment], found: Set<Text>) {
     count_bases(segments) <= found.size
   }
 
-  bases = without_repeats(bases_from(segments, 0))
+  set_is_counted(bases_from(segments, 0), found)
+}
+
+pub proof fn set_is_counted(all: [List<Char>], found: Set<Text>) {
+  require every text in found { all.has(text.char_list()) }
+
+  claim found.size <= without_repeats(all).size
+  claim if every base in all { is_found(found, base) } { without_repeats(all).size <= found.size }
+
+  bases = without_repeats(all)
   texts = found.keys()
   prove every j in 0..texts.size {
     every i in 0..j { texts[i].char_list() != texts[j].char_list() }
@@ -18,7 +27,7 @@ proof fn found_are_counted(segments: [Segment], found: Set<Text>) {
   }
 
   pigeonhole(texts, text => text.char_list(), bases)
-  if every base in bases_from(segments, 0) { is_found(found, base) } {
+  if every base in all { is_found(found, base) } {
     pigeonhole(bases, base => base, texts.map(text => text.char_list()))
   }
 }

@@ -50,3 +50,16 @@ proof fn walks_are_apart(first: Str, second: Str, folder: [u8]) {
   if not (reaches(first, folder) and reaches(second, folder)) { return }
   less_past(first, second, min(first.size, second.size))
 }
+
+// Dropping some of the starts loses only the bases that those reach.
+pub proof fn fewer_starts(starts: [Text], kept: [Text], base: [u8]) {
+  require is_reached_once(starts, base), every start in kept { starts.has(start) }
+  require every at in 1..kept.size { kept[at - 1] < kept[at] }
+
+  claim is_reached_once(kept, base)
+    or any start in starts { reaches(start, base) and not kept.has(start) }
+
+  prove every j in 0..kept.size {
+    every i in 0..j { kept[i] < kept[j] }
+  }
+}
