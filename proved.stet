@@ -4,9 +4,10 @@ import ./core/grammar
 import ./core/meaning
 import ./core/mistake_lemmas { is_backward_range, is_open_brace, is_open_bracket, points_at_cause }
 import ./core/parser
+import ./core/selecting
 import ./core/text_lemmas
 import ./core/walks
-import ./wildpath { Pattern }
+import ./wildpath { Pattern, Selection }
 
 // From the text to the answer, braces match just what their alternatives would, written out.
 pub fn match_text(pattern: Str, path: Str) -> Bool {
@@ -99,4 +100,56 @@ pub proof fn refusal_has_a_cause(pattern: Str) {
   claim if wildpath.parse(pattern) fails mistake { points_at_cause(pattern.char_list(), mistake) }
 
   mistake_lemmas.mistakes_point_at_cause(pattern.char_list(), 0, 0, 0)
+}
+
+// From the entries' text to the answer, the last entry that applies decides.
+pub fn decide_by_text(entries: [Text], path: Str) -> (Bool, Int?) {
+  claim succeeds == every number, entry in entries { selecting.is_valid(number, entry.char_list()) }
+  claim if succeeds { result.0 == selecting.is_selected(entries, path.char_list()) }
+  claim if succeeds {
+    if result.1 is some(number) {
+      selecting.decides(entries, number, path.char_list())
+    } else {
+      every entry in entries { not selecting.applies(entry.char_list(), path.char_list()) }
+    }
+  }
+
+  selection = wildpath.parse_selection(entries)
+  (selection.selects(path), selection.deciding_entry(path))
+}
+
+// Wherever it's added, an exclusion never selects more, and an inclusion never selects less. This
+// returns whether the path is selected without the extra entry, and with it.
+pub fn add_entry(
+  entries: [Text],
+  at: Size,
+  extra: Text,
+  longer: [Text],
+  path: Str,
+) -> (Bool, Bool) {
+  require at <= entries.size, longer == entries[..at] + [extra] + entries[at..]
+  claim if succeeds and result.0 != result.1 { result.1 == (extra.char_list().first() != '!') }
+
+  proof selecting.adding_an_entry(entries, at, extra, longer, path.char_list())
+  (decide_by_text(entries, path).0, decide_by_text(longer, path).0)
+}
+
+// An escaped name, as the only entry, selects that name and no other.
+pub fn select_escaped(name: Str, path: Str) -> Bool {
+  claim succeeds and result == (path == name)
+
+  entry = wildpath.escape(name)
+  is_match = match_text(entry, path)
+  is_name = match_escaped(name, path)
+  prove is_match == is_name
+  prove selecting.is_valid(0, entry.char_list())
+  prove selecting.applies(entry.char_list(), path.char_list()) == is_match
+  decide_by_text([entry], path).0
+}
+
+// A final slash makes no difference to whether a selection skips a folder.
+pub proof fn selection_ignores_final_slash(selection: Selection, folder: Str, with_slash: Str) {
+  require folder != "", not folder.ends_with("/"), with_slash.bytes == folder.bytes + ['/']
+
+  claim selection.can_skip(folder) == selection.can_skip(with_slash)
 }

@@ -15,12 +15,42 @@ type Entry { pattern: Pattern, is_exclusion: Bool }
 
 // Fails at the first entry that has a mistake. The empty list is valid, and selects nothing.
 pub fn parse_selection(texts: [Text]) -> Selection fails EntryError {
+  claim terminates
+  claim succeeds == every number, text in texts { selecting.is_valid(number, text.char_list()) }
+  claim if fails error {
+    error.entry < texts.size
+      and selecting.is_mistake_in(error, texts[error.entry].char_list())
+      and every earlier in 0..error.entry {
+        selecting.is_valid(earlier, texts[earlier].char_list())
+      }
+  }
+
+  claim if succeeds {
+    result.entries.size == texts.size
+      and every number, text in texts { is_read_from(result.entries[number], text.char_list()) }
+  }
+
   var entries = List<Entry>()
-  for number, text in texts { entries.push(parse_entry(number, text.char_list())) }
+  for number, text in texts {
+    invariant entries.size == number and every done in 0..number {
+      selecting.is_valid(done, texts[done].char_list())
+        and is_read_from(entries[done], texts[done].char_list())
+    }
+
+    entries.push(parse_entry(number, text.char_list()))
+  }
+
   Selection { entries }
 }
 
 fn parse_entry(number: Size, text: [Char]) -> Entry fails EntryError {
+  claim succeeds == selecting.is_valid(number, text)
+  claim if fails error {
+    error.entry == number and selecting.is_mistake_in(error, text)
+  }
+
+  claim if succeeds { is_read_from(result, text) } by { applies_as_written(result, text) }
+
   is_exclusion = text.first() == '!'
   if is_exclusion and number == 0 {
     fail EntryError { entry: number, problem: :exclusion_first, position: 0 }
@@ -70,12 +100,14 @@ pub fn Selection.can_skip(self, folder: Str) -> Bool {
     }
   }
 
+  spec below = folder.char_list() + if folder.ends_with("/") { [] } else { ['/'] }
   claim result
-    == (prefix_below(folder) is some(start) and every number, entry in @entries {
-      entry.is_exclusion or entry.pattern.can_skip(folder) or is_overruled(@entries, number, start)
+    == (folder is not ("" | "." | "./") and every number, entry in @entries {
+      entry.is_exclusion or entry.pattern.can_skip(folder) or is_overruled(@entries, number, below)
     })
 
   prefix = prefix_below(folder) else return false
+  prove prefix == below
   for at, entry in reverse @entries {
     invariant every done in at..@entries.size {
       if @entries[done].is_exclusion {

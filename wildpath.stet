@@ -25,6 +25,7 @@ import ./core/mistake_lemmas
 import ./core/own_bases
 import ./core/parser
 import ./core/segments { Segment, leads_forward, separator, starts_with_literals }
+import ./core/selecting
 import ./core/text_lemmas
 import ./core/walks
 
@@ -181,6 +182,7 @@ pub fn escape(name: Str) -> Text {
   claim terminates
   claim characters.only_literals(result.char_list())
     == name.char_list().map(char => Segment.literal(char))
+  claim not selecting.is_exclusion(result.char_list())
 
   Text.from_chars(characters.escape(name.char_list()))
 }

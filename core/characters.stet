@@ -114,10 +114,12 @@ fn read_class_name(text: [Char], start: Size) -> (Text, Size)? {
 // Puts a backslash before each character that could otherwise have a special meaning.
 pub fn escape(name: [Char]) -> List<Char> {
   claim only_literals(result) == name.map(char => Segment.literal(char))
+  claim result.first() != '!'
 
   var escaped = List<Char>()
   for index, char in name {
     invariant only_literals(escaped) == name[..index].map(done => Segment.literal(done))
+    invariant escaped.first() != '!' and escaped.is_empty() == (index == 0)
 
     // In a selection, a ! that comes first would make the name an exclusion.
     needs_backslash = is_special(char) or (index == 0 and char == '!')

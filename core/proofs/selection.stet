@@ -20,6 +20,24 @@ spec fn is_selected(entries: [Entry], path: [Char]) -> Bool {
   }
 }
 
+// The entry is of the kind that its text says, and applies to the same paths.
+spec fn is_read_from(entry: Entry, text: [Char]) -> Bool {
+  entry.is_exclusion == selecting.is_exclusion(text)
+    and every path: List<Char> { applies(entry, path) == selecting.applies(text, path) }
+}
+
+proof fn applies_as_written(entry: Entry, text: [Char]) {
+  require text.size <= grammar.max_size, entry.is_exclusion == selecting.is_exclusion(text)
+  require grammar.tokens_of(selecting.pattern_of(text)) returns tokens
+    and layout.is_layout_of(entry.pattern.segments, tokens)
+
+  claim is_read_from(entry, text)
+
+  prove every path: List<Char> {
+    meaning.is_match(entry.pattern.segments, path) == selecting.matches(text, path)
+  }
+}
+
 // An exclusion after this entry matches one of the path's folders.
 spec fn is_overruled(entries: [Entry], number: Int, path: [Char]) -> Bool {
   any later, entry in entries {

@@ -1,0 +1,86 @@
+// What a list of entries means, going by its text. This is never compiled, and a parsed selection
+// is proved to give the same answers.
+import ./errors { EntryError }
+import ./expansion
+import ./grammar { max_size, tokens_of }
+import ./meaning { ends_folder }
+
+pub spec fn is_exclusion(entry: [Char]) -> Bool { entry.first() == '!' }
+
+pub spec fn pattern_of(entry: [Char]) -> [Char] {
+  if is_exclusion(entry) { entry[1..] } else { entry }
+}
+
+pub spec fn is_valid(number: Int, entry: [Char]) -> Bool {
+  entry.size <= max_size
+    and not (number == 0 and is_exclusion(entry))
+    and tokens_of(pattern_of(entry)) succeeds
+}
+
+// The error is what has to be reported for this entry.
+pub spec fn is_mistake_in(error: EntryError, entry: [Char]) -> Bool {
+  if error.entry == 0 and is_exclusion(entry) {
+    return error.problem == :exclusion_first and error.position == 0
+  }
+
+  entry.size <= max_size
+    and tokens_of(pattern_of(entry)) fails mistake
+    and error.problem == :in_pattern(mistake.problem)
+    and error.position == mistake.position + Int(is_exclusion(entry))
+}
+
+pub spec fn matches(entry: [Char], path: [Char]) -> Bool {
+  entry.size <= max_size
+    and tokens_of(pattern_of(entry)) returns tokens
+    and expansion.is_match(tokens, path)
+}
+
+pub spec fn applies(entry: [Char], path: [Char]) -> Bool {
+  opaque
+
+  matches(entry, path)
+    or (is_exclusion(entry) and any at in 0..path.size {
+      ends_folder(path, at) and (matches(entry, path[..at]) or matches(entry, path[..at + 1]))
+    })
+}
+
+// This entry is the last that applies to the path.
+pub spec fn decides(entries: [Text], number: Int, path: [Char]) -> Bool {
+  0 <= number < entries.size
+    and applies(entries[number].char_list(), path)
+    and every later in number + 1..entries.size { not applies(entries[later].char_list(), path) }
+}
+
+pub spec fn is_selected(entries: [Text], path: [Char]) -> Bool {
+  any number, entry in entries {
+    not is_exclusion(entry.char_list()) and decides(entries, number, path)
+  }
+}
+
+// An entry that's added anywhere either decides a path itself, or makes no difference to it.
+pub proof fn adding_an_entry(entries: [Text], at: Int, extra: Text, longer: [Text], path: [Char]) {
+  require 0 <= at <= entries.size, longer == entries[..at] + [extra] + entries[at..]
+
+  claim is_selected(longer, path)
+    == if decides(longer, at, path) {
+      not is_exclusion(extra.char_list())
+    } else {
+      is_selected(entries, path)
+    }
+
+  if decides(longer, at, path) { return }
+  prove every number in 0..at { longer[number] == entries[number] }
+  prove every number in at..entries.size { longer[number + 1] == entries[number] }
+  prove every number in at + 1..longer.size { longer[number] == entries[number - 1] }
+  prove every number in 0..at {
+    decides(longer, number, path) == decides(entries, number, path)
+  }
+
+  prove every number in at..entries.size {
+    decides(longer, number + 1, path) == decides(entries, number, path)
+  }
+
+  prove every number in at + 1..longer.size {
+    decides(longer, number, path) == decides(entries, number - 1, path)
+  }
+}
