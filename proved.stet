@@ -130,7 +130,6 @@ pub fn add_entry(
   require at <= entries.size, longer == entries[..at] + [extra] + entries[at..]
   claim if succeeds and result.0 != result.1 { result.1 == (extra.char_list().first() != '!') }
 
-  proof selecting.adding_an_entry(entries, at, extra, longer, path.char_list())
   (decide_by_text(entries, path).0, decide_by_text(longer, path).0)
 }
 
@@ -142,8 +141,6 @@ pub fn select_escaped(name: Str, path: Str) -> Bool {
   is_match = match_text(entry, path)
   is_name = match_escaped(name, path)
   prove is_match == is_name
-  prove selecting.is_valid(0, entry.char_list())
-  prove selecting.applies(entry.char_list(), path.char_list()) == is_match
   decide_by_text([entry], path).0
 }
 

@@ -95,7 +95,6 @@ pub fn Selection.can_skip(self, folder: Str) -> Bool {
     if result and is_below(path, folder) { not @selects(path) }
   } by {
     if result and prefix_below(folder) is some(start) and is_below(path, folder) {
-      prove start.is_prefix_of(path.char_list())
       nothing_is_selected_below(@entries, start, path.char_list())
     }
   }
@@ -283,6 +282,7 @@ fn Entry.applies_to(self, path: [Char]) -> Bool {
   matcher.matches(@pattern.segments, path) or @excludes_a_folder(path)
 }
 
+// Returns whether this is an exclusion that matches one of the path's folders.
 fn Entry.excludes_a_folder(self, path: [Char]) -> Bool {
   @is_exclusion and matcher.matches_a_folder(@pattern.segments, path)
 }

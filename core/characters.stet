@@ -119,7 +119,6 @@ pub fn escape(name: [Char]) -> List<Char> {
   var escaped = List<Char>()
   for index, char in name {
     invariant only_literals(escaped) == name[..index].map(done => Segment.literal(done))
-    invariant escaped.first() != '!' and escaped.is_empty() == (index == 0)
 
     // In a selection, a ! that comes first would make the name an exclusion.
     needs_backslash = is_special(char) or (index == 0 and char == '!')

@@ -5,7 +5,7 @@ part proofs/matcher
 import ./dead_ends
 import ./grammar { max_size }
 import ./meaning {
-  ends_folder, fits, has_match_after, is_folder_match, is_folder_match_at, is_match, starts_name,
+  fits, has_match_after, is_folder_match, is_folder_match_at, is_match, starts_name,
 }
 import ./segments { Segment, leads_forward, separator, starts_with_literals }
 import ./states { State, StateSet }
@@ -28,30 +28,19 @@ pub fn matches_a_folder(segments: [Segment], path: [Char]) -> Bool {
   finished = State { at: segments.size }
   var current = first_states(segments), next = StateSet.new(segments.size)
   for position, char in path {
-    invariant belongs(segments, current) and next.is_for(segments.size)
+    // The states depend only on what's been read, so they're those of a match of just that much.
     invariant follows(segments, current.members, path[..position])
     invariant every at in 0..position { not is_folder_match_at(segments, path, at) }
 
     is_folder = char == separator and not ends_with_unlisted_name(path[..position])
-    prove is_folder == ends_folder(path, position)
     proof end_means_match(segments, current.members, path[..position])
-    prove if is_folder and current.members.has(finished) {
-      is_folder_match_at(segments, path, position)
-    }
-
     if is_folder and current.has(finished) { return true }
 
     advance(segments, current, char, edit next)
     proof follows_one_more(segments, current.members, next.members, path, position)
     swap(edit current, edit next)
-    proof end_means_match(segments, current.members, path[..position + 1])
-    prove is_folder_match_at(segments, path, position)
-      == (is_folder and current.members.has(finished))
     if is_folder and current.has(finished) { return true }
-    if current.members.is_empty() {
-      proof no_later_folder(segments, current.members, path, position + 1)
-      break
-    }
+    if current.members.is_empty() { break }
   }
 
   false

@@ -121,19 +121,6 @@ pub proof fn match_has_a_base(segments: [Segment], at: Int, path: [Char], positi
   }
 }
 
-// A path has all the folders that its beginning has.
-pub proof fn folders_are_kept(segments: [Segment], prefix: [Char], path: [Char]) {
-  require prefix.is_prefix_of(path)
-
-  claim if is_folder_match(segments, prefix) { is_folder_match(segments, path) }
-
-  prove every at in 0..prefix.size {
-    is_folder_match_at(segments, prefix, at) == is_folder_match_at(segments, path, at)
-  } by {
-    prove prefix[..at] == path[..at] and prefix[..at + 1] == path[..at + 1]
-  }
-}
-
 pub proof fn literals_match_only_themselves(name: [Char], path: [Char], at: Int) {
   require 0 <= at <= name.size, at <= path.size
   decreases name.size - at

@@ -56,31 +56,3 @@ pub spec fn is_selected(entries: [Text], path: [Char]) -> Bool {
     not is_exclusion(entry.char_list()) and decides(entries, number, path)
   }
 }
-
-// An entry that's added anywhere either decides a path itself, or makes no difference to it.
-pub proof fn adding_an_entry(entries: [Text], at: Int, extra: Text, longer: [Text], path: [Char]) {
-  require 0 <= at <= entries.size, longer == entries[..at] + [extra] + entries[at..]
-
-  claim is_selected(longer, path)
-    == if decides(longer, at, path) {
-      not is_exclusion(extra.char_list())
-    } else {
-      is_selected(entries, path)
-    }
-
-  if decides(longer, at, path) { return }
-  prove every number in 0..at { longer[number] == entries[number] }
-  prove every number in at..entries.size { longer[number + 1] == entries[number] }
-  prove every number in at + 1..longer.size { longer[number] == entries[number - 1] }
-  prove every number in 0..at {
-    decides(longer, number, path) == decides(entries, number, path)
-  }
-
-  prove every number in at..entries.size {
-    decides(longer, number + 1, path) == decides(entries, number, path)
-  }
-
-  prove every number in at + 1..longer.size {
-    decides(longer, number, path) == decides(entries, number - 1, path)
-  }
-}

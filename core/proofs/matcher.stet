@@ -167,18 +167,6 @@ proof fn end_means_match(segments: [Segment], states: [State], text: [Char]) {
   closed_set_fits_directly(segments, states, text, text.size)
 }
 
-proof fn no_later_folder(segments: [Segment], states: [State], path: [Char], read: Int) {
-  require 0 <= read <= path.size <= max_size,
-    follows(segments, states, path[..read]),
-    states.is_empty()
-
-  claim every at in read..path.size { not is_folder_match_at(segments, path, at) }
-
-  prove every end in read..=path.size { not is_match(segments, path[..end]) } by {
-    prove path[..read].is_prefix_of(path[..end])
-  }
-}
-
 // The state isn't the end, and can't read any other character.
 spec fn reads_only(segments: [Segment], state: State, char: Char) -> Bool {
   state.at < segments.size

@@ -32,10 +32,6 @@ proof fn applies_as_written(entry: Entry, text: [Char]) {
     and layout.is_layout_of(entry.pattern.segments, tokens)
 
   claim is_read_from(entry, text)
-
-  prove every path: List<Char> {
-    meaning.is_match(entry.pattern.segments, path) == selecting.matches(text, path)
-  }
 }
 
 // An exclusion after this entry matches one of the path's folders.
@@ -54,14 +50,6 @@ proof fn nothing_is_selected_below(entries: [Entry], prefix: [Char], path: [Char
   }
 
   claim not is_selected(entries, path)
-
-  prove every entry in entries {
-    if meaning.is_folder_match(entry.pattern.segments, prefix) {
-      meaning.is_folder_match(entry.pattern.segments, path)
-    }
-  } by {
-    meaning.folders_are_kept(entry.pattern.segments, prefix, path)
-  }
 }
 
 // The own base of each alternative of each inclusion, with repeats.

@@ -58,8 +58,4 @@ pub proof fn fewer_starts(starts: [Text], kept: [Text], base: [u8]) {
 
   claim is_reached_once(kept, base)
     or any start in starts { reaches(start, base) and not kept.has(start) }
-
-  prove every j in 0..kept.size {
-    every i in 0..j { kept[i] < kept[j] }
-  }
 }
