@@ -60,7 +60,8 @@ None.
 - A selection skips a folder just if each inclusion would skip it alone, or has a later exclusion
   that matches it or a folder above it. It never skips "", "." or "./".
 - A selection's bases are those of its inclusions, pooled as one pattern's, less those that it skips.
-  The ones that it skips still count toward the limit of 1,000.
+  The ones that it skips still count toward the limit of 1,000. Each is decided as a folder, so the
+  time for that is rule 9's, and not rule 5's.
 - The demo takes one or more entries. For a faulty one it prints only the error, and exits with 2.
 - The demo walks the bases in order, and passes over one that's missing or isn't a folder. At the
   first that it refuses or can't walk, it reports that, lists nothing and exits with 1.

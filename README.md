@@ -1,6 +1,7 @@
 # wildpath
-A Stet package for patterns such as `src/**/*.{png,svg}`. It matches paths, and tells a directory
-walker where to start and which folders to skip. It never touches the disk itself.
+A Stet package for patterns such as `src/**/*.{png,svg}`, and for lists of them that include and
+exclude files. It matches paths, and tells a directory walker where to start and which folders to
+skip. It never touches the disk itself.
 
 Add it with `stet add DIR local/wildpath`, where DIR is this folder.
 
@@ -28,11 +29,58 @@ fn main() {
 | `pattern.bases()` | Returns every folder where a search should start, each with a final slash, or "" for the top. Fails with TooManyBases if there are more than 1,000. |
 | `pattern.base()` | Returns one folder that every match begins with, with a final slash, or "" if there's none. |
 | `pattern.can_skip(folder)` | Says that nothing below the folder can match. The folder itself still may. |
-| `escape(name)` | Returns a pattern that matches only that name or path. |
+| `escape(name)` | Returns a pattern that matches only that name or path. It's safe as an entry too, since a leading `!` gets a backslash. |
+
+## Selections
+A selection is a list of entries, numbered from 0. One that begins with `!` is an exclusion, and the
+rest of it is its pattern. Any other is an inclusion. Nothing is trimmed. So
+`["**", "!build/**", "build/docs/*.html"]` is everything but what's in `build`, except for its pages.
+
+- An inclusion applies to a path that it matches. So `src` selects nothing in that folder, and
+  `src/**` selects all of it.
+- An exclusion applies if it matches the path or one of its folders, with or without the final slash.
+  A folder whose last name is empty, `.` or `..` doesn't count, so `!**/.*` spares `../lib/a.c`.
+- The last entry that applies decides. If none does, the path isn't selected.
+
+| Call | What it does |
+|-|-|
+| `parse_selection(entries)` | Returns a Selection, or fails at the first faulty entry with an EntryError. That has the `entry`'s number, a `position` that counts any `!`, and a `problem`, which is `:in_pattern(problem)`, or `:exclusion_first` if entry 0 is an exclusion. The empty list selects nothing. |
+| `selection.selects(path)` | Says whether the path is selected. |
+| `selection.deciding_entry(path)` | Returns the number of the entry that decides, or none. |
+| `selection.can_skip(folder)` | Says that each inclusion would skip the folder alone, or has a later exclusion that matches it or a folder above it. Nothing below it is then selected. |
+| `selection.bases()` | Returns the bases that the inclusions would have as alternatives of one pattern, less those that can be skipped. Fails with TooManyBases as that pattern would. |
+| `selection.base()` | Returns the deepest folder that the inclusions' `base()`s share, to fall back on if `bases()` fails. |
+
+Deciding a path or a folder takes time in proportion to the list's total length times the path's, at
+worst. `bases` also decides each base as a folder, so it can take 20 seconds for 100,000 entries in
+1,000 folders.
 
 ## Writing a walker
-Use `bases()`, and walk down from each folder that it lists. A walk from `base()` can miss files: the
-base of `{/etc,../lib,./src}/*` is empty, and going down from the top comes to none of those.
+Walk down from each of the `bases()`, enter a folder unless you `can_skip` it, and keep the files that
+are selected. Spell each path with its base in front. A pattern is walked in the same way.
+
+```stet
+import io
+import local/wildpath
+
+fn main() {
+  root: Path = "project"
+  tests = wildpath.parse_selection(["**/*.test.js", "!**/node_modules", "!.git/"])
+  for base in tests.bases() {
+    // This fails if the base leads out of the root, as "../lib/" and "/etc/" do.
+    start = if base.is_empty() { root } else { root.resolve_inside(base) }
+    if io.stat(start)?.kind != :folder { continue }
+
+    for found in io.walk(start, enter: folder => not tests.can_skip(base + folder)) {
+      path = base + found.name
+      if found.stat.kind is :file and tests.selects(path) { Console.print(path) }
+    }
+  }
+}
+```
+
+A walk from `base()` can miss files: the base of `{/etc,../lib,./src}/*` is empty, and going down from
+the top comes to none of those.
 
 Each alternative's own base is what it spells before its first wildcard or class, up to the last
 slash. `bases()` lists those once each, in code point order. It leaves one out if a walk from another
@@ -42,12 +90,14 @@ before any is left out, it fails, though the pattern still matches.
 
 A walk has a limit. **It doesn't follow a symbolic link below its base, and never comes to a `.` or
 `..` after a wildcard.** So if `link` is a link to a folder, `{link,docs}/*` finds its files, but
-`*/*` and `{*.md,link/*}` don't, since their only base is "". And `*/../a` finds nothing.
+`*/*` and `{*.md,link/*}` don't, since their only base is "". And `*/../a` finds nothing. **A selection
+has the same limit,** since a base below another is left out even if it's a link. The list `link/*`,
+`docs/*` finds the files in `link`, but the list `*.md`, `link/*` doesn't.
 
 demo/main.stet is a small walker to start from:
 
     stet build demo/main.stet -o tmp/demo
-    tmp/demo . 'core/**/m*.{stet,tests}'
+    tmp/demo . 'core/**/m*.{stet,tests}' '!core/proofs'
 
 ## Patterns
 | Write | To match |
@@ -112,17 +162,34 @@ and it may stop early after a long run such as `{,a/}{,a/}…`.
     up to its end, that range is reported.
   - A reported position holds what the mistake names: a `[`, a `{`, a `[:`, a final backslash, or a
     range whose ends are the wrong way round.
-- **No pattern or path causes a panic,** and every call ends.
+- **The last entry that applies decides,** and a path is selected just if that's an inclusion. This
+  goes from the entries' text to the answer, as core/selecting.stet defines it.
+- **`parse_selection` fails just if an entry is faulty,** and reports the first, with its mistake and
+  its position as written.
+- **Adding an exclusion never selects more, and adding an inclusion never selects less,** wherever in
+  the list it goes.
+- **An escaped name, as the only entry, selects that name and no other.**
+- **A folder that a selection skips holds no selected path.** It skips just the folders that the table
+  above says, with or without a final slash, but never "", "." or "./".
+- **Every selected path begins with the selection's `base()`, and with one of its `bases()`** if that
+  succeeds. Each of those is the own base of an inclusion's alternative and can't be skipped, and
+  they're in order, with no repeats. Each own base is reached from exactly one of them, unless an own
+  base that can be skipped reaches it.
+- **A selection's `bases()` fails just if its inclusions have more than 1,000 different bases in all.**
+- **No pattern, list or path causes a panic,** and every call ends.
 
 ## What's only tested
 - That the grammar and the definitions of matching and of bases say what this page does. Generated
   patterns are compared with models that expand every brace, and simple ones with Stet's glob library.
   Mistakes are planted among valid parts, to see that the right one is named.
+- That the definition of a selection says what this page does. Generated lists are compared with a
+  model that matches each folder afresh, and their bases with those of the inclusions in braces.
+- That a selection's `base` is the deepest folder that its inclusions share, and the errors' messages.
 - Which characters a named class such as `[:digit:]` holds, since the grammar shares that table.
 - That `base` also has the folders that alternatives share, as in `{src/a,src/b}/*`.
 - That an escaped name can be an alternative in braces.
 - The demo, on a simulated disk. For pairs of roots in braces, it lists just what it does for each
   alone, or refuses the pair.
 - The time that each call takes, and so that `bases` doesn't expand the braces. test/growth.stet
-  checks, on hostile kinds of pattern, that it grows only in proportion to the pattern's length and
-  to the path's. test/large.stet runs large inputs with limits on their time.
+  checks, on hostile kinds of pattern, that it grows only in proportion to the pattern's or the list's
+  length, and to the path's. test/large.stet runs large inputs with limits on their time.
