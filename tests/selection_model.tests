@@ -108,10 +108,9 @@ fn texts_of(first: [Token], rest: [Drawn]) -> List<Text> {
 }
 
 test "every exclusion of up to three tokens agrees with the model" {
-  tokens = [each(Token.all), each(Token.all), each(Token.all)]
-  for count in 0..=3 {
-    check_against_model(["**", Drawn { is_exclusion: true, tokens: tokens[..count] }.text()])
-  }
+  var tokens = List<Token>()
+  for _ in 0..each(0..=3) { tokens.push(each(Token.all)) }
+  check_against_model(["**", Drawn { is_exclusion: true, tokens }.text()])
 }
 
 test "generated lists agree with the model" (first: List<Token>, rest: DrawnList) {
