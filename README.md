@@ -175,7 +175,7 @@ and it may stop early after a long run such as `{,a/}{,a/}…`.
   succeeds. Each of those is the own base of an inclusion's alternative and can't be skipped, and
   they're in order, with no repeats. Each own base is reached from exactly one of them, unless an own
   base that can be skipped reaches it.
-- **A selection's `bases()` fails just if its inclusions have more than 1,000 different bases in all.**
+- **A selection's `bases()` fails just if its inclusions have more than 1,000 different bases.**
 - **No pattern, list or path causes a panic,** and every call ends.
 
 ## What's only tested
