@@ -1,14 +1,21 @@
 # Notes
 
 ## Open questions
-None.
+- When case is ignored, should a walk still get through a symbolic link, or a `.`, `..` or empty name,
+  that an entry spells out? The ticket doesn't mention bases. `src/*` then matches `SRC/a`, so rule 3
+  makes a base stop before the first letter, and a walk passes none of those below its base. So with
+  `--ignore-case` the demo lists nothing for `link/*` or `src/./ui/*`, and doesn't refuse
+  `src/../docs/*`, just as for `[Ll]ink/*` today. Listing every spelling as a base would fail at ten
+  letters, and repeat files on a disk that ignores case. The other way is a new call that gives the
+  bases as they're written, for a walker to look up on the disk name by name.
 
 ## Rules that must always hold
 1. A single star never matches a separator. Nor does `?` or a class.
 2. A folder that I'm told to skip never contains a matching path.
 3. Every matching path begins with `base()`. If `bases()` succeeds, every matching path begins with
    one of them, and a walk down from them reaches each alternative's own base exactly once.
-4. Escaping any name gives a pattern that matches that name, and no other.
+4. Escaping any name gives a pattern that matches that name, and no other. If case is ignored, it
+   also matches that name with letters swapped for their partners.
 5. Braces match just what their alternatives would, written out one by one with no stars joined. No
    pattern makes a match take longer than in proportion to the pattern's length times the path's, or
    finding the base or the bases take longer than in proportion to the pattern's length.
@@ -17,9 +24,12 @@ None.
 7. A folder that a selection skips never contains a selected path. If its bases can be listed, every
    selected path begins with one of them.
 8. Adding an exclusion never selects more, and adding an inclusion never selects less. Any escaped
-   name, as the only entry, selects that name and no other.
+   name, as the only entry, selects just what rule 4 says that it matches.
 9. A selection decides a path or a folder in time that's at most in proportion to the list's total
    length times the path's, however deep the path is.
+10. When case is ignored, swapping letters of a path for their partners never changes whether it
+    matches, whether it's selected, or which entry decides. The rules above hold then too.
+11. Case matters unless a caller asks to ignore it, and the choice costs other callers no time.
 
 ## Other rules
 - Two stars cross folders even inside a name, so `src/**.png` matches `src/ui/a.png`.
@@ -29,6 +39,11 @@ None.
 - A wildcard can match an empty name, so `a/*` matches `a/`, and `**/a` matches `/x/a`.
 - Three or more stars in a row mean the same as two. Stars with a brace between them aren't joined,
   so `*{*,a}` stays inside a name.
+- Only `A` to `Z` and `a` to `z` have partners. When case is ignored, a class matches a letter if it
+  lists the letter or its partner, and a negated class if it lists neither. A selection's choice
+  covers all its entries. The same texts are mistakes, at the same positions.
+- When case is ignored, a letter ends a base as a class does, so `../2027/Trip/*` has the base
+  "../2027/". The limit of 1,000 counts those shorter bases.
 - A character is one Unicode code point, and text isn't normalized. Named classes hold only ASCII.
 - In a class, a `]` that comes first and a `-` that comes first or last are ordinary members.
 - A `]` or `}` that closes nothing and a comma outside braces are ordinary characters. So is a
@@ -63,6 +78,7 @@ None.
   The ones that it skips still count toward the limit of 1,000. Each is decided as a folder, so the
   time for that is rule 9's, and not rule 5's.
 - The demo takes one or more entries. For a faulty one it prints only the error, and exits with 2.
+- With `--ignore-case`, the demo still prints each path as it's spelled on the disk.
 - The demo walks the bases in order, and passes over one that's missing or isn't a folder. At the
   first that it refuses or can't walk, it reports that, lists nothing and exits with 1.
 - The demo lists a file once for each spelling that it comes to, so twice for `{src,./src}/*`.
