@@ -19,6 +19,7 @@ import ./core/characters
 import ./core/errors
 import ./core/grammar
 import ./core/layout
+import ./core/letter_case
 import ./core/matcher
 import ./core/meaning
 import ./core/mistake_lemmas
@@ -41,16 +42,23 @@ const max_bases = 1000
 pub type Pattern { segments: List<Segment> }
   claim leads_forward(@segments)
 
-// Fails at the first mistake that it finds in the pattern.
-pub fn parse(text: Str) -> Pattern fails ParseError {
+// Fails at the first mistake that it finds in the pattern. With `ignore_case`, each of the letters
+// A to Z counts as the same as its partner in a to z. No other character has a partner.
+pub fn parse(text: Str, ignore_case: Bool = false) -> Pattern fails ParseError {
   claim terminates
   claim if succeeds { result.segments.size <= 2 * text.size }
   claim if grammar.tokens_of(text.char_list()) fails mistake { fails mistake } else { succeeds }
-  claim if succeeds {
+  claim if succeeds and not ignore_case {
     layout.is_layout_of(result.segments, grammar.tokens_of(text.char_list()))
   }
 
-  Pattern { segments: parser.parse(text.char_list()) }
+  pattern_of(parser.parse(text.char_list()), ignore_case)
+}
+
+fn pattern_of(take segments: List<Segment>, ignore_case: Bool) -> Pattern {
+  proved require leads_forward(segments)
+
+  Pattern { segments: if ignore_case { letter_case.ignore(segments) } else { segments } }
 }
 
 // Returns whether the whole path matches. It's compared as it's spelled, with `/` between names.

@@ -50,14 +50,15 @@ fn expected(parts: [Part], ending: Ending) -> (Problem, Int)? {
   (:unclosed_brace, try open.first())
 }
 
-fn reported(text: Str) -> (Problem, Int)? {
-  _ = wildpath.parse(text) catch e { return (e.problem, e.position) }
+fn reported(text: Str, ignore_case: Bool = false) -> (Problem, Int)? {
+  _ = wildpath.parse(text, ignore_case) catch e { return (e.problem, e.position) }
   none
 }
 
 fn check(parts: [Part], ending: Ending) {
   text = parts.map(part => part.text).join("") + ending.text
   expect (text, reported(text)) == (text, expected(parts, ending))
+  expect (text, reported(text, ignore_case: true)) == (text, expected(parts, ending))
 }
 
 test "the right mistake is named among any three parts and an ending" {
@@ -89,7 +90,8 @@ test "a range is refused just when its ends are the wrong way round" {
   first = each(chars)
   last = each(chars)
   text = `é[x\` + "{first}" + `-\` + "{last}]"
-  expect reported(text) == if first > last { (Problem.backward_range, 3) } else { none }
+  expect reported(text, ignore_case: each(false, true))
+    == if first > last { (Problem.backward_range, 3) } else { none }
 }
 
 table Member      | text: Str   | has_bare_slash: Bool {
