@@ -13,8 +13,9 @@ pub type Selection { entries: List<Entry> }
 
 type Entry { pattern: Pattern, is_exclusion: Bool }
 
-// Fails at the first entry that has a mistake. The empty list is valid, and selects nothing.
-pub fn parse_selection(texts: [Text]) -> Selection fails EntryError {
+// Fails at the first entry that has a mistake. The empty list is valid, and selects nothing. With
+// `ignore_case`, every entry ignores case as in `parse`, whether it includes or excludes.
+pub fn parse_selection(texts: [Text], ignore_case: Bool = false) -> Selection fails EntryError {
   claim terminates
   claim succeeds == every number, text in texts { selecting.is_valid(number, text.char_list()) }
   claim if fails error {
@@ -37,13 +38,13 @@ pub fn parse_selection(texts: [Text]) -> Selection fails EntryError {
         and is_read_from(entries[done], texts[done].char_list())
     }
 
-    entries.push(parse_entry(number, text.char_list()))
+    entries.push(parse_entry(number, text.char_list(), ignore_case))
   }
 
   Selection { entries }
 }
 
-fn parse_entry(number: Size, text: [Char]) -> Entry fails EntryError {
+fn parse_entry(number: Size, text: [Char], ignore_case: Bool) -> Entry fails EntryError {
   claim succeeds == selecting.is_valid(number, text)
   claim if fails error {
     error.entry == number and selecting.is_mistake_in(error, text)
@@ -62,7 +63,7 @@ fn parse_entry(number: Size, text: [Char]) -> Entry fails EntryError {
     fail EntryError { entry: number, problem: :in_pattern(e.problem), position: start + e.position }
   }
 
-  Entry { pattern: Pattern { segments }, is_exclusion }
+  Entry { pattern: pattern_of(segments, ignore_case), is_exclusion }
 }
 
 // Returns whether the last entry that applies to the path is an inclusion.

@@ -7,8 +7,8 @@ const no_logs: List<Text> = ["**", "!*.log", "!tmp/"]
 const roots: List<Text> = [`{./src,../lib,/data}/**`, "!**/.*"]
 
 // Returns whether the path is selected, and which entry decided.
-fn decide(entries: [Text], path: Str) -> (Bool, Int?) {
-  selection = parse_selection(entries)
+fn decide(entries: [Text], path: Str, ignore_case: Bool = false) -> (Bool, Int?) {
+  selection = parse_selection(entries, ignore_case)
   (selection.selects(path), selection.deciding_entry(path))
 }
 
@@ -70,8 +70,8 @@ test "an escaped name, as the only entry, selects itself and no other" (rest: Te
   expect selection.selects(other) == (other == name)
 }
 
-fn mistake(entries: [Text]) -> EntryError? {
-  _ = parse_selection(entries) catch e { return e }
+fn mistake(entries: [Text], ignore_case: Bool = false) -> EntryError? {
+  _ = parse_selection(entries, ignore_case) catch e { return e }
   none
 }
 
@@ -166,4 +166,34 @@ test base_of {
   ["*", "src/*"]                         => ""
   ["/etc/*", "/var/*"]                   => "/"
   []                                     => ""
+}
+
+const no_clutter: List<Text> = ["**", "!**/thumbs.db", "!**/node_modules", "**/KEEP.*"]
+
+// If case is ignored, that goes for inclusions and exclusions alike.
+test decide {
+  no_clutter, "a.c", true                    => (true, 0)
+  no_clutter, "Node_Modules/keep.txt", true  => (true, 3)
+  no_clutter, "Trip/Thumbs.DB", true         => (false, 1)
+  no_clutter, "web/NODE_MODULES/x.js", true  => (false, 2)
+  no_clutter, "Trip/Thumbs.DB", false        => (true, 0)
+  no_clutter, "node_modules/keep.txt", false => (false, 2)
+}
+
+test "if case is ignored, an excluded folder is skipped however it's spelled" {
+  selection = parse_selection(no_clutter[..3], ignore_case: true)
+  expect selection.can_skip("web/Node_Modules") and not selection.can_skip("web")
+  expect not skips(no_clutter[..3], "web/Node_Modules")
+}
+
+test "if case is ignored, a list's bases stop before any letter" {
+  selection = parse_selection(["../2027/a/*", "../2028/B/*", "!../2028"], ignore_case: true)
+  expect selection.bases() == ["../2027/"] and selection.base() == "../"
+}
+
+test "if case is ignored, the same entries are faulty" {
+  expect mistake(["[Z-a]", "![a-Z]"], ignore_case: true)
+    == EntryError { entry: 1, problem: :in_pattern(:backward_range), position: 2 }
+  expect mistake(["!A"], ignore_case: true)
+    == EntryError { entry: 0, problem: :exclusion_first, position: 0 }
 }
