@@ -8,7 +8,11 @@ type Entries = List<Text> where it.size > 0
 
 // Lists the files in a folder that the entries select. Each entry is a pattern to include, or a !
 // and a pattern to exclude. The last one that applies to a file decides.
-data Options { folder: cli.File, entries: Entries }
+data Options {
+  folder: cli.File,
+  entries: Entries,
+  ignore_case: Bool,  // count A to Z as the same as a to z
+}
 
 Options is cli.Cli { folder as "FOLDER", entries as "ENTRY" }
 
@@ -40,7 +44,10 @@ fn print_selected(root: Path, selection: Selection) {
 
 fn main() -> u8 {
   options = cli.read<Options>("demo") catch e { return cli.report(e) }
-  selection = wildpath.parse_selection(options.entries) catch e { return io.report(2, "demo: {e}") }
+  selection = wildpath.parse_selection(options.entries, options.ignore_case) catch e {
+    return io.report(2, "demo: {e}")
+  }
+
   root = options.folder.path()
   if io.stat(root)?.kind != :folder { return io.report(1, "demo: {root} isn't a folder") }
   print_selected(root, selection)

@@ -163,3 +163,54 @@ test "with too many bases, a list is walked from the one they share, unless that
     expect run_command("project out/{many}/* !out") == CommandResult { stderr }
   })
 }
+
+fn with_files(names: [Str], scene: fn()) {
+  paths: List<Text> = names.map(name => "project/{name}")
+  scenarios.run(main, autostart: false, files: paths.map(path => (path[..], ""[..])), scene)
+}
+
+test "the demo ignores case only if it's asked to" with scenarios {
+  names = ["IMG_1.JPG", "Trip/b.jpg", "Trip/c.Jpg", "Trip/notes.txt", "Trip/Cache/d.jpg"]
+  with_files(names, () => {
+    expect run_command("--ignore-case project **/*.jpg !**/cache")
+      == CommandResult { stdout: "IMG_1.JPG\nTrip/b.jpg\nTrip/c.Jpg\n" }
+    expect run_command("project **/*.jpg !**/cache")
+      == CommandResult { stdout: "Trip/Cache/d.jpg\nTrip/b.jpg\n" }
+  })
+}
+
+test "ignoring case, the demo finds every spelling of a folder, and enters no other"
+    with scenarios {
+  with_files(["SRC/a.c", "Src/UI/b.C", "docs/d.c", "src/ui/c.c"], () => {
+    // A walk that tried to list this folder would fail.
+    file_details.chmod("project/docs", 0)
+
+    expect run_command("project sRc/**/*.c --ignore-case")
+      == CommandResult { stdout: "SRC/a.c\nSrc/UI/b.C\nsrc/ui/c.c\n" }
+    expect run_command("project --ignore-case ./src/ui/* ./SRC/UI/*")
+      == CommandResult { stdout: "./Src/UI/b.C\n./src/ui/c.c\n" }
+  })
+}
+
+test "ignoring case, the demo fails as it does otherwise" with scenarios {
+  (words, exit_code) = each(
+    ("project *.c [a-Z]", 2),
+    ("project !*.o", 2),
+    ("project", 2),
+    ("missing *", 1),
+    ("project docs/* ../lib/*", 1),
+    ("project /etc/*", 1),
+  )
+  with_links(() => {
+    expect run_command("--ignore-case {words}").exit_code == exit_code
+    expect run_command("--ignore-case {words}") == run_command(words)
+  })
+}
+
+// NOTES.md asks whether this should change.
+test "ignoring case, a walk follows no link and comes to no dots after a letter" with scenarios {
+  with_links(() => {
+    pattern = each("link/*", "out/*", "src/./ui/*", "src/../docs/*")
+    expect run_command("--ignore-case project {pattern}") == CommandResult {}
+  })
+}
