@@ -4,7 +4,9 @@ import wildpath { TooManyBases }
 const digit = `{0,1,2,3,4,5,6,7,8,9}`
 const thousand = digit.repeat(3)
 
-fn bases_of(pattern: Str) -> List<Text> { wildpath.parse(pattern).bases() }
+fn bases_of(pattern: Str, ignore_case: Bool = false) -> List<Text> {
+  wildpath.parse(pattern, ignore_case).bases()
+}
 
 // An alternative's own base.
 test bases_of {
@@ -94,8 +96,10 @@ fn expanded(pieces: [Piece]) -> List<Text> {
   Set.of(heads.flat_map(head => tails.map(tail => head + tail))).keys()
 }
 
-fn own_base(alternative: Str) -> Text {
-  fixed = alternative[..alternative.find_in(ascii_set("*?[")) else alternative.size]
+// The only letter in these tests that has a partner is `a`.
+fn own_base(alternative: Str, ignore_case: Bool) -> Text {
+  stops = if ignore_case { ascii_set("*?[a") } else { ascii_set("*?[") }
+  fixed = alternative[..alternative.find_in(stops) else alternative.size]
   fixed[..(fixed.find_last('/') else -1) + 1]
 }
 
@@ -105,9 +109,9 @@ fn reaches(start: Str, base: Str) -> Bool {
   names[..names.size - 1].all(name => name is not ("" | "." | ".."))
 }
 
-fn check(pattern: Str, alternatives: [Text]) {
-  own = Set.of(alternatives.map(alternative => own_base(alternative))).keys().sorted()
-  bases = bases_of(pattern)
+fn check(pattern: Str, alternatives: [Text], ignore_case: Bool = false) {
+  own = Set.of(alternatives.map(alternative => own_base(alternative, ignore_case))).keys().sorted()
+  bases = bases_of(pattern, ignore_case)
   expect bases == own.filter(base => not own.any(other => other != base and reaches(other, base)))
   for base in own { expect bases.count(start => reaches(start, base)) == 1 }
 }
@@ -116,8 +120,10 @@ fn check(pattern: Str, alternatives: [Text]) {
 type Pieces = List<Piece> where written(it).size < 40
 
 test "generated patterns have the model's bases" (pieces: Pieces) {
-  check(written(pieces), expanded(pieces))
-  check(written(pieces) + "/", expanded(pieces + [Piece.token(:slash)]))
+  for ignore_case in [false, true] {
+    check(written(pieces), expanded(pieces), ignore_case)
+    check(written(pieces) + "/", expanded(pieces + [Piece.token(:slash)]), ignore_case)
+  }
 }
 
 test "any three folders of up to two names have the model's bases" {

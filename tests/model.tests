@@ -47,22 +47,24 @@ fn expanded(pieces: [Piece]) -> List<Tokens> {
 }
 
 // Whether the tokens match all of the path from `at` on.
-fn model_matches(tokens: [Token], path: Str, at: Size = 0) -> Bool {
+fn model_matches(tokens: [Token], path: Str, ignore_case: Bool, at: Size = 0) -> Bool {
   [token, ..] = tokens else return at == path.size
   rest = tokens[1..]
   if token is :star | :double_star {
     starts_name = at == 0 or path[at - 1] == '/'
     is_folders = token is :double_star and starts_name and rest.first() == :slash
-    if is_folders and model_matches(rest[1..], path, at) { return true }
+    if is_folders and model_matches(rest[1..], path, ignore_case, at) { return true }
     for end in at..=path.size {
       if token is :star and path[at..end].has('/') { break }
-      if model_matches(rest, path, end) { return true }
+      if model_matches(rest, path, ignore_case, end) { return true }
     }
 
     return false
   }
 
-  byte = path.get(at) else return false
+  // The tokens' letters are in lower case.
+  spelled = path.get(at) else return false
+  byte = if ignore_case { spelled.lower_ascii() } else { spelled }
   fits = match token {
     :any_char => byte != '/'
     :a_to_b => byte is 'a' | 'b'
@@ -70,7 +72,7 @@ fn model_matches(tokens: [Token], path: Str, at: Size = 0) -> Bool {
     else => byte == token.text[0]
   }
 
-  fits and model_matches(rest, path, at + 1)
+  fits and model_matches(rest, path, ignore_case, at + 1)
 }
 
 fn sample(tokens: [Token], which: Size) -> Text {
@@ -96,7 +98,7 @@ fn check_against_model(pieces: [Piece]) {
 
   base = pattern.base()
   for path in short_paths {
-    is_match = expansions.any(tokens => model_matches(tokens, path))
+    is_match = expansions.any(tokens => model_matches(tokens, path, ignore_case: false))
     expect pattern.matches(path) == is_match
     if is_match {
       expect path.starts_with(base)
@@ -113,11 +115,38 @@ fn check_against_model(pieces: [Piece]) {
   for folder in folders {
     expect pattern.can_skip(folder) != expansions.any(tokens => can_finish(tokens, folder))
   }
+
+  check_ignoring_case(written(pieces), expansions)
+  check_ignoring_case(written(pieces).upper_ascii(), expansions)
 }
 
-fn can_finish(tokens: [Token], start: Str) -> Bool {
+fn in_three_cases(paths: [Text]) -> List<Text> {
+  Set.of(paths.flat_map(path => [path, path.upper_ascii(), path.replace("ab", "aB")])).keys()
+}
+
+const mixed_paths = in_three_cases(short_paths)
+const mixed_folders = in_three_cases(folders)
+
+fn check_ignoring_case(text: Str, expansions: [Tokens]) {
+  pattern = wildpath.parse(text, ignore_case: true)
+  (base, bases) = (pattern.base(), pattern.bases())
+  for path in mixed_paths {
+    is_match = expansions.any(tokens => model_matches(tokens, path, ignore_case: true))
+    expect pattern.matches(path) == is_match
+    if is_match {
+      expect path.starts_with(base) and bases.any(start => path.starts_with(start))
+    }
+  }
+
+  for folder in mixed_folders {
+    expect pattern.can_skip(folder)
+      != expansions.any(tokens => can_finish(tokens, folder, ignore_case: true))
+  }
+}
+
+fn can_finish(tokens: [Token], start: Str, ignore_case: Bool = false) -> Bool {
   for used in 0..=tokens.size {
-    if model_matches(tokens, start + sample(tokens[used..], 0)) { return true }
+    if model_matches(tokens, start + sample(tokens[used..], 0), ignore_case) { return true }
   }
 
   false

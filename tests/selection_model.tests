@@ -3,9 +3,13 @@ import wildpath { Pattern, parse_selection }
 
 data Entry { text: Text, is_exclusion: Bool, pattern: Pattern }
 
-fn entry_of(text: Str) -> Entry {
+fn entry_of(text: Str, ignore_case: Bool) -> Entry {
   rest = text.strip_prefix("!")
-  Entry { text, is_exclusion: rest is not none, pattern: wildpath.parse(rest else text) }
+  Entry {
+    text,
+    is_exclusion: rest is not none,
+    pattern: wildpath.parse(rest else text, ignore_case),
+  }
 }
 
 // Each folder is returned without its final slash.
@@ -45,9 +49,9 @@ fn can_skip(entries: [Entry], folder: Str) -> Bool {
 }
 
 // The inclusions have no commas or closing braces of their own, so they can be put in braces.
-fn bases(entries: [Entry]) -> List<Text> {
+fn bases(entries: [Entry], ignore_case: Bool) -> List<Text> {
   inclusions = entries.filter(entry => not entry.is_exclusion).map(entry => entry.text)
-  pooled = wildpath.parse("\{{inclusions.join(",")}}").bases()
+  pooled = wildpath.parse("\{{inclusions.join(",")}}", ignore_case).bases()
   pooled.filter(base => not can_skip(entries, base))
 }
 
@@ -60,12 +64,12 @@ fn all_paths() -> List<Text> {
 
 const paths = all_paths()
 
-fn check_against_model(texts: [Text]) {
-  selection = parse_selection(texts)
-  entries = texts.map(text => entry_of(text))
+fn check_against_model(texts: [Text], ignore_case: Bool = false) {
+  selection = parse_selection(texts, ignore_case)
+  entries = texts.map(text => entry_of(text, ignore_case))
   base = selection.base()
   starts = selection.bases()
-  expect starts == bases(entries)
+  expect starts == bases(entries, ignore_case)
   for path in paths {
     decider = deciding_entry(entries, path)
     expect selection.deciding_entry(path) == decider
@@ -116,6 +120,30 @@ test "every exclusion of up to three tokens agrees with the model" {
 test "generated lists agree with the model" (first: List<Token>, rest: DrawnList) {
   check_against_model(texts_of(first, rest))
   check_against_model(["**"] + texts_of(first, rest))
+}
+
+// The paths have only lower case, so an entry in upper case needs the option to apply to them.
+test "generated lists agree with the model when case is ignored" (
+  first: List<Token>,
+  rest: DrawnList,
+) {
+  texts = ["**"] + texts_of(first, rest)
+  check_against_model(texts[1..], ignore_case: true)
+  check_against_model(texts.map(text => text.upper_ascii()), ignore_case: true)
+}
+
+test "when case is ignored, swapping a path's letters changes no answer" (
+  first: List<Token>,
+  rest: DrawnList,
+) {
+  selection = parse_selection(texts_of(first, rest), ignore_case: true)
+  for path in paths {
+    for swapped in [path.upper_ascii(), path.replace("a/", "A/")] {
+      expect selection.deciding_entry(swapped) == selection.deciding_entry(path)
+      expect selection.selects(swapped) == selection.selects(path)
+      expect selection.can_skip(swapped) == selection.can_skip(path)
+    }
+  }
 }
 
 test "an exclusion never adds a path, and an inclusion never takes one away, wherever it goes" (
