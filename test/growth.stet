@@ -73,6 +73,20 @@ fn check_shape(shape: Shape) {
   check("skip {shape}, by folder", size => not patterns[0].can_skip(paths[size]))
 }
 
+// The paths are in upper case, so they keep a pattern's letters in play only if case is ignored.
+fn check_ignoring_case(shape: Shape) {
+  texts = [shape.text(200), shape.text(200 * scale)]
+  check("parse {shape} in any case", size => {
+    wildpath.parse(texts[size], ignore_case: true).base() == ""
+  })
+
+  patterns = [50, 50 * scale].map(count => wildpath.parse(shape.text(count), ignore_case: true))
+  paths = [16, 16 * scale].map(count => path_of(count).upper_ascii())
+  check("match {shape} in any case, by pattern", size => not patterns[size].matches(paths[0]))
+  check("match {shape} in any case, by path", size => not patterns[0].matches(paths[size]))
+  check("skip {shape} in any case, by pattern", size => not patterns[size].can_skip(paths[0]))
+}
+
 // Every entry is tried on the whole path, since none of them applies to it.
 fn check_selection(name: Str, lists: [List<Text>]) {
   selections = lists.map(entries => wildpath.parse_selection(entries))
@@ -159,6 +173,7 @@ fn main() {
   // If braces were expanded, or matching backtracked, even a short input would never finish.
   tasks.isolated(limits: tasks.Limits { cpu: :total(2m) }, () => {
     for shape in Shape.all { check_shape(shape) }
+    for shape in [Shape.combinations, :alternatives, :wide_negated] { check_ignoring_case(shape) }
     for nesting in Nesting.all { check_bases(nesting) }
     for nesting in Nesting.all { check_too_many_bases(nesting) }
     check_selections()

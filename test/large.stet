@@ -91,4 +91,15 @@ fn main() {
     paths[9_950..10_050].count(path => selection.selects(path)) == 50
       and ((selection.bases().size == 100) catch _ { false })
   })
+
+  check("100,000 ordinary paths in any case", 30s, () => {
+    selection = wildpath.parse_selection([`SRC/**/*.{PNG,Svg}`, "!**/GROUP0"], ignore_case: true)
+    paths.count(path => selection.selects(path)) == 49_000
+  })
+
+  check("a million letters in any case", 15s, () => {
+    name = "aB/cD".repeat(200_000)
+    pattern = wildpath.parse(name, ignore_case: true)
+    pattern.matches(name.upper_ascii()) and ((pattern.bases() == [""]) catch _ { false })
+  })
 }
