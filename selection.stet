@@ -27,15 +27,16 @@ pub fn parse_selection(texts: [Text], ignore_case: Bool = false) -> Selection fa
   }
 
   claim if succeeds {
-    result.entries.size == texts.size
-      and every number, text in texts { is_read_from(result.entries[number], text.char_list()) }
+    result.entries.size == texts.size and every number, text in texts {
+      is_read_from(result.entries[number], text.char_list(), ignore_case)
+    }
   }
 
   var entries = List<Entry>()
   for number, text in texts {
     invariant entries.size == number and every done in 0..number {
       selecting.is_valid(done, texts[done].char_list())
-        and is_read_from(entries[done], texts[done].char_list())
+        and is_read_from(entries[done], texts[done].char_list(), ignore_case)
     }
 
     entries.push(parse_entry(number, text.char_list(), ignore_case))
@@ -50,7 +51,9 @@ fn parse_entry(number: Size, text: [Char], ignore_case: Bool) -> Entry fails Ent
     error.entry == number and selecting.is_mistake_in(error, text)
   }
 
-  claim if succeeds { is_read_from(result, text) } by { applies_as_written(result, text) }
+  claim if succeeds { is_read_from(result, text, ignore_case) } by {
+    applies_as_written(result, text, ignore_case)
+  }
 
   is_exclusion = text.first() == '!'
   if is_exclusion and number == 0 {

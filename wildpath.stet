@@ -48,8 +48,8 @@ pub fn parse(text: Str, ignore_case: Bool = false) -> Pattern fails ParseError {
   claim terminates
   claim if succeeds { result.segments.size <= 2 * text.size }
   claim if grammar.tokens_of(text.char_list()) fails mistake { fails mistake } else { succeeds }
-  claim if succeeds and not ignore_case {
-    layout.is_layout_of(result.segments, grammar.tokens_of(text.char_list()))
+  claim if succeeds {
+    layout.is_layout_of(result.segments, grammar.tokens_of(text.char_list()), ignore_case)
   }
 
   pattern_of(parser.parse(text.char_list()), ignore_case)

@@ -6,8 +6,8 @@ import ./segments { Segment }
 // A pattern with no braces left in it.
 pub type Plain = List<Segment>
 
-pub spec fn is_match(tokens: [Token], path: [Char]) -> Bool {
-  any plain in written_out(tokens, 0) { matches_from(plain, path, 0) }
+pub spec fn is_match(tokens: [Token], path: [Char], ignore_case: Bool) -> Bool {
+  any plain in written_out(tokens, 0) { matches_from(plain, path, 0, ignore_case) }
 }
 
 // All the ways to go on from the token at `at` to the end of the pattern.
@@ -64,58 +64,80 @@ spec fn depth_after(token: Token, depth: Int) -> Int {
 }
 
 // The base of each alternative, with repeats.
-pub spec fn own_bases(tokens: [Token]) -> List<List<Char>> {
-  written_out(tokens, 0).map(plain => own_base(plain))
+pub spec fn own_bases(tokens: [Token], ignore_case: Bool) -> List<List<Char>> {
+  written_out(tokens, 0).map(plain => own_base(plain, ignore_case))
 }
 
 // What a pattern with no braces spells before its first wildcard or class, through the last slash.
-pub spec fn own_base(plain: Plain) -> List<Char> {
+// If case is ignored, a letter ends that too.
+pub spec fn own_base(plain: Plain, ignore_case: Bool) -> List<Char> {
   opaque
 
-  fixed = leading_chars(plain)
+  fixed = leading_chars(plain, ignore_case)
   slash = fixed.find_last_where(char => char == '/') else return []
   fixed[..slash + 1]
 }
 
-spec fn leading_chars(plain: Plain) -> List<Char> {
-  if plain.first() is some(:literal(char)) { [char] + leading_chars(plain[1..]) } else { [] }
+spec fn leading_chars(plain: Plain, ignore_case: Bool) -> List<Char> {
+  some(:literal(char)) = plain.first() else return []
+  if ignore_case and has_partner(char) { return [] }
+  [char] + leading_chars(plain[1..], ignore_case)
 }
 
 // Whether a pattern with no braces matches the path from `position` on.
-pub spec fn matches_from(plain: Plain, path: [Char], position: Int) -> Bool {
+pub spec fn matches_from(plain: Plain, path: [Char], position: Int, ignore_case: Bool) -> Bool {
   require 0 <= position <= path.size
   decreases (path.size - position, plain.size)
 
   first = plain.first() else return position == path.size
   rest = plain[1..]
   if position < path.size
-      and stands_for(first, path[position])
+      and stands_for(first, path[position], ignore_case)
       and matches_from(
         if first is :star | :double_star { plain } else { rest },
         path,
         position + 1,
+        ignore_case,
       ) {
     return true
   }
 
   // Stars can stand for nothing, and at the start of a name, so can two stars and their slash.
-  if first is :star | :double_star and matches_from(rest, path, position) { return true }
+  if first is :star | :double_star and matches_from(rest, path, position, ignore_case) {
+    return true
+  }
+
   first is :double_star
     and rest.first() == :literal('/')
     and (position == 0 or path[position - 1] == '/')
-    and matches_from(rest[1..], path, position)
+    and matches_from(rest[1..], path, position, ignore_case)
 }
 
 // Whether this can be the character that a segment matches, or one of them.
-pub spec fn stands_for(segment: Segment, char: Char) -> Bool {
+pub spec fn stands_for(segment: Segment, char: Char, ignore_case: Bool) -> Bool {
+  other = if ignore_case { swap_case(char) } else { char }
   match segment {
-    :literal(expected) => char == expected
+    :literal(expected) => char == expected or other == expected
     :any_char | :star => char != '/'
     :double_star => true
     :class(class) => {
-      is_listed = any range in class.ranges { range.first <= char <= range.last }
+      is_listed = any range in class.ranges {
+        range.first <= char <= range.last or range.first <= other <= range.last
+      }
+
       char != '/' and if class.is_negated { not is_listed } else { is_listed }
     }
     :fork(_) | :jump(_) => false
   }
+}
+
+pub spec fn has_partner(char: Char) -> Bool { 'A' <= char <= 'Z' or 'a' <= char <= 'z' }
+
+// A letter's partner, or any other character as it is.
+pub spec fn swap_case(char: Char) -> Char {
+  claim (result != char) == has_partner(char)
+  claim if 'A' <= char <= 'Z' { Int(result) - Int('a') == Int(char) - Int('A') }
+  claim if 'a' <= char <= 'z' { Int(result) - Int('A') == Int(char) - Int('a') }
+
+  if 'A' <= char <= 'Z' { char.lower_ascii() } else { char.upper_ascii() }
 }

@@ -1,19 +1,25 @@
 // Ignores case by rewriting a parsed pattern, as if `a` had been written `[aA]`. The matcher then
 // needs no second way to compare, and a base stops before a letter, which has two spellings.
+import ./layout { reads_as }
 import ./segments { Class, Range, Segment }
 
 // Makes each segment that matches a letter match its partner too.
-pub fn ignore(take segments: List<Segment>) -> List<Segment> {
-  for edit segment in segments { segment = in_either_case(segment) }
-  segments
+pub fn ignore(segments: [Segment]) -> List<Segment> {
+  claim result.size == segments.size
+    and every at, written in segments { reads_as(result[at], written, ignore_case: true) }
+  claim result.count_of(:literal('/')) == segments.count_of(:literal('/'))
+
+  segments.map(segment => in_either_case(segment))
 }
 
 fn in_either_case(segment: Segment) -> Segment {
+  claim reads_as(result, segment, ignore_case: true)
+
   match segment {
-    :literal(char) if char is 'A'..='Z' | 'a'..='z' => :class(with_partners(Class {
-      ranges: [Range { first: char, last: char }],
-      is_negated: false,
-    }))
+    :literal(char) if char is 'A'..='Z' | 'a'..='z' => {
+      letter = Range { first: char, last: char }
+      :class(with_partners(Class { ranges: [letter], is_negated: false }))
+    }
     :class(class) => :class(with_partners(class))
     else => segment
   }

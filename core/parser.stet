@@ -36,7 +36,7 @@ pub fn parse(text: [Char]) -> List<Segment> fails ParseError {
   claim if only_literals(text) is some(literals) { succeeds and result == literals }
   claim if succeeds { adds_no_crossings(result, text) }
   claim if tokens_of(text) fails mistake { fails mistake } else { succeeds }
-  claim if succeeds { is_layout_of(result, tokens_of(text)) }
+  claim if succeeds { is_layout_of(result, tokens_of(text), ignore_case: false) }
 
   var segments = List<Segment>(), groups = List<Group>(), at: Size = 0
   spec var outermost: Size = 0

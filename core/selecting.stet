@@ -29,30 +29,33 @@ pub spec fn is_mistake_in(error: EntryError, entry: [Char]) -> Bool {
     and error.position == mistake.position + Int(is_exclusion(entry))
 }
 
-pub spec fn matches(entry: [Char], path: [Char]) -> Bool {
+pub spec fn matches(entry: [Char], path: [Char], ignore_case: Bool) -> Bool {
   entry.size <= max_size
     and tokens_of(pattern_of(entry)) returns tokens
-    and expansion.is_match(tokens, path)
+    and expansion.is_match(tokens, path, ignore_case)
 }
 
-pub spec fn applies(entry: [Char], path: [Char]) -> Bool {
+pub spec fn applies(entry: [Char], path: [Char], ignore_case: Bool) -> Bool {
   opaque
 
-  matches(entry, path)
+  matches(entry, path, ignore_case)
     or (is_exclusion(entry) and any at in 0..path.size {
-      ends_folder(path, at) and (matches(entry, path[..at]) or matches(entry, path[..at + 1]))
+      ends_folder(path, at)
+        and (matches(entry, path[..at], ignore_case) or matches(entry, path[..at + 1], ignore_case))
     })
 }
 
 // This entry is the last that applies to the path.
-pub spec fn decides(entries: [Text], number: Int, path: [Char]) -> Bool {
+pub spec fn decides(entries: [Text], number: Int, path: [Char], ignore_case: Bool) -> Bool {
   0 <= number < entries.size
-    and applies(entries[number].char_list(), path)
-    and every later in number + 1..entries.size { not applies(entries[later].char_list(), path) }
+    and applies(entries[number].char_list(), path, ignore_case)
+    and every later in number + 1..entries.size {
+      not applies(entries[later].char_list(), path, ignore_case)
+    }
 }
 
-pub spec fn is_selected(entries: [Text], path: [Char]) -> Bool {
+pub spec fn is_selected(entries: [Text], path: [Char], ignore_case: Bool) -> Bool {
   any number, entry in entries {
-    not is_exclusion(entry.char_list()) and decides(entries, number, path)
+    not is_exclusion(entry.char_list()) and decides(entries, number, path, ignore_case)
   }
 }

@@ -21,17 +21,18 @@ spec fn is_selected(entries: [Entry], path: [Char]) -> Bool {
 }
 
 // The entry is of the kind that its text says, and applies to the same paths.
-spec fn is_read_from(entry: Entry, text: [Char]) -> Bool {
-  entry.is_exclusion == selecting.is_exclusion(text)
-    and every path: List<Char> { applies(entry, path) == selecting.applies(text, path) }
+spec fn is_read_from(entry: Entry, text: [Char], ignore_case: Bool) -> Bool {
+  entry.is_exclusion == selecting.is_exclusion(text) and every path: List<Char> {
+    applies(entry, path) == selecting.applies(text, path, ignore_case)
+  }
 }
 
-proof fn applies_as_written(entry: Entry, text: [Char]) {
+proof fn applies_as_written(entry: Entry, text: [Char], ignore_case: Bool) {
   require text.size <= grammar.max_size, entry.is_exclusion == selecting.is_exclusion(text)
   require grammar.tokens_of(selecting.pattern_of(text)) returns tokens
-    and layout.is_layout_of(entry.pattern.segments, tokens)
+    and layout.is_layout_of(entry.pattern.segments, tokens, ignore_case)
 
-  claim is_read_from(entry, text)
+  claim is_read_from(entry, text, ignore_case)
 }
 
 // An exclusion after this entry matches one of the path's folders.
