@@ -5,6 +5,7 @@ import ./core/meaning
 import ./core/mistake_lemmas { is_backward_range, is_open_brace, is_open_bracket, points_at_cause }
 import ./core/parser
 import ./core/selecting
+import ./core/swapping { is_swap_of }
 import ./core/text_lemmas
 import ./core/walks
 import ./wildpath { Pattern, Selection }
@@ -166,4 +167,32 @@ pub proof fn selection_ignores_final_slash(selection: Selection, folder: Str, wi
   require folder != "", not folder.ends_with("/"), with_slash.bytes == folder.bytes + ['/']
 
   claim selection.can_skip(folder) == selection.can_skip(with_slash)
+}
+
+// When case is ignored, swapping letters of a path for their partners never changes whether it
+// matches.
+pub fn match_swapped(pattern: Str, path: Str, swapped: Str) -> (Bool, Bool) {
+  proved require is_swap_of(path.char_list(), swapped.char_list())
+  claim if succeeds { result.0 == result.1 }
+
+  proof if grammar.tokens_of(pattern.char_list()) returns tokens {
+    swapping.same_match(tokens, path.char_list(), swapped.char_list())
+  }
+
+  (match_text(pattern, path, ignore_case: true), match_text(pattern, swapped, ignore_case: true))
+}
+
+// Nor does it change whether the path is selected, or which entry decides.
+pub fn decide_swapped(entries: [Text], path: Str, swapped: Str) -> ((Bool, Int?), (Bool, Int?)) {
+  proved require is_swap_of(path.char_list(), swapped.char_list())
+  claim if succeeds { result.0 == result.1 }
+
+  prove every entry in entries {
+    selecting.applies(entry.char_list(), path.char_list(), true)
+      == selecting.applies(entry.char_list(), swapped.char_list(), true)
+  } by {
+    swapping.same_entry_applies(entry.char_list(), path.char_list(), swapped.char_list())
+  }
+
+  (decide_by_text(entries, path, true), decide_by_text(entries, swapped, true))
 }

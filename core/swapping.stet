@@ -1,0 +1,64 @@
+// Why swapping a path's letters for their partners changes no answer when case is ignored.
+import ./expansion { Plain, matches_from, stands_for, swap_case, written_out }
+import ./grammar { Token }
+import ./meaning { ends_folder }
+import ./selecting
+
+// The second is the first with any of its letters, or none, swapped for their partners.
+pub spec fn is_swap_of(first: [Char], second: [Char]) -> Bool {
+  first.size == second.size
+    and every at, char in first { second[at] == char or second[at] == swap_case(char) }
+}
+
+pub proof fn same_match(tokens: [Token], path: [Char], swapped: [Char]) {
+  require is_swap_of(path, swapped)
+
+  claim expansion.is_match(tokens, path, true) == expansion.is_match(tokens, swapped, true)
+
+  prove every plain in written_out(tokens, 0) {
+    matches_from(plain, path, 0, true) == matches_from(plain, swapped, 0, true)
+  } by {
+    same_match_from(plain, path, swapped, 0)
+  }
+}
+
+proof fn same_match_from(plain: Plain, path: [Char], swapped: [Char], position: Int) {
+  require is_swap_of(path, swapped), 0 <= position <= path.size
+  decreases (path.size - position, plain.size)
+
+  claim matches_from(plain, path, position, true) == matches_from(plain, swapped, position, true)
+
+  if plain.is_empty() { return }
+  same_match_from(plain[1..], path, swapped, position)
+  if plain.size > 1 { same_match_from(plain[2..], path, swapped, position) }
+  if position < path.size {
+    same_match_from(plain, path, swapped, position + 1)
+    same_match_from(plain[1..], path, swapped, position + 1)
+  }
+}
+
+pub proof fn same_entry_applies(entry: [Char], path: [Char], swapped: [Char]) {
+  require is_swap_of(path, swapped)
+
+  claim selecting.applies(entry, path, true) == selecting.applies(entry, swapped, true)
+
+  prove every at in 0..path.size { ends_folder(path, at) == ends_folder(swapped, at) }
+  prove every size in 0..=path.size {
+    selecting.matches(entry, path[..size], true) == selecting.matches(entry, swapped[..size], true)
+  } by {
+    same_entry_matches(entry, path[..size], swapped[..size])
+  }
+
+  same_entry_matches(entry, path, swapped)
+}
+
+proof fn same_entry_matches(entry: [Char], path: [Char], swapped: [Char]) {
+  require is_swap_of(path, swapped)
+
+  claim selecting.matches(entry, path, true) == selecting.matches(entry, swapped, true)
+
+  if entry.size <= grammar.max_size
+      and grammar.tokens_of(selecting.pattern_of(entry)) returns tokens {
+    same_match(tokens, path, swapped)
+  }
+}
