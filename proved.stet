@@ -40,13 +40,17 @@ pub fn bases_of_text(pattern: Str, ignore_case: Bool) -> List<Text> {
   wildpath.parse(pattern, ignore_case).bases()
 }
 
-// An escaped name is always a valid pattern, which matches that name and no other.
-pub fn match_escaped(name: Str, path: Str) -> Bool {
-  claim succeeds and result == (path == name)
+// An escaped name is always a valid pattern, which matches that name and no other. If case is
+// ignored, it matches just the paths that are that name with any letters swapped.
+pub fn match_escaped(name: Str, path: Str, ignore_case: Bool) -> Bool {
+  claim succeeds
+    and result
+      == if ignore_case { is_swap_of(name.char_list(), path.char_list()) } else { path == name }
 
   proof meaning.literals_match_only_themselves(name.char_list(), path.char_list(), 0)
   proof text_lemmas.same_chars(path, name)
-  wildpath.parse(wildpath.escape(name)).matches(path)
+  proof swapping.name_matches_its_swaps(name.char_list(), path.char_list())
+  wildpath.parse(wildpath.escape(name), ignore_case).matches(path)
 }
 
 // Without two stars side by side, nothing in a pattern can stand for a separator but a separator.
@@ -151,15 +155,17 @@ pub fn add_entry(
   (decide_by_text(entries, path, ignore_case).0, decide_by_text(longer, path, ignore_case).0)
 }
 
-// An escaped name, as the only entry, selects that name and no other.
-pub fn select_escaped(name: Str, path: Str) -> Bool {
-  claim succeeds and result == (path == name)
+// An escaped name, as the only entry, selects just what it matches.
+pub fn select_escaped(name: Str, path: Str, ignore_case: Bool) -> Bool {
+  claim succeeds
+    and result
+      == if ignore_case { is_swap_of(name.char_list(), path.char_list()) } else { path == name }
 
   entry = wildpath.escape(name)
-  is_match = match_text(entry, path, ignore_case: false)
-  is_name = match_escaped(name, path)
+  is_match = match_text(entry, path, ignore_case)
+  is_name = match_escaped(name, path, ignore_case)
   prove is_match == is_name
-  decide_by_text([entry], path, ignore_case: false).0
+  decide_by_text([entry], path, ignore_case).0
 }
 
 // A final slash makes no difference to whether a selection skips a folder.

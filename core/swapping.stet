@@ -1,7 +1,9 @@
 // Why swapping a path's letters for their partners changes no answer when case is ignored.
 import ./expansion { Plain, matches_from, stands_for, swap_case, written_out }
 import ./grammar { Token }
-import ./meaning { ends_folder }
+import ./layout { reads_as }
+import ./meaning { ends_folder, fits }
+import ./segments { Segment }
 import ./selecting
 
 // The second is the first with any of its letters, or none, swapped for their partners.
@@ -60,5 +62,35 @@ proof fn same_entry_matches(entry: [Char], path: [Char], swapped: [Char]) {
   if entry.size <= grammar.max_size
       and grammar.tokens_of(selecting.pattern_of(entry)) returns tokens {
     same_match(tokens, path, swapped)
+  }
+}
+
+// The segments are what this name becomes when it's escaped, and parsed to ignore case.
+spec fn spells(segments: [Segment], name: [Char]) -> Bool {
+  segments.size == name.size
+    and every at, char in name { reads_as(segments[at], :literal(char), true) }
+}
+
+pub proof fn name_matches_its_swaps(name: [Char], path: [Char]) {
+  claim every segments: List<Segment> {
+    if spells(segments, name) { meaning.is_match(segments, path) == is_swap_of(name, path) }
+  } by {
+    name_fits_its_swaps(segments, name, path, 0)
+  }
+}
+
+proof fn name_fits_its_swaps(segments: [Segment], name: [Char], path: [Char], at: Int) {
+  require spells(segments, name), 0 <= at <= name.size, at <= path.size
+  decreases name.size - at
+
+  claim fits(segments, at, false, path, at)
+    == (name.size == path.size and every later in at..name.size {
+      path[later] == name[later] or path[later] == swap_case(name[later])
+    })
+
+  if at < name.size and at < path.size {
+    prove stands_for(segments[at], path[at], false)
+      == stands_for(:literal(name[at]), path[at], true)
+    name_fits_its_swaps(segments, name, path, at + 1)
   }
 }
