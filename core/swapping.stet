@@ -44,14 +44,11 @@ pub proof fn same_entry_applies(entry: [Char], path: [Char], swapped: [Char]) {
 
   claim selecting.applies(entry, path, true) == selecting.applies(entry, swapped, true)
 
-  prove every at in 0..path.size { ends_folder(path, at) == ends_folder(swapped, at) }
   prove every size in 0..=path.size {
     selecting.matches(entry, path[..size], true) == selecting.matches(entry, swapped[..size], true)
   } by {
     same_entry_matches(entry, path[..size], swapped[..size])
   }
-
-  same_entry_matches(entry, path, swapped)
 }
 
 proof fn same_entry_matches(entry: [Char], path: [Char], swapped: [Char]) {
@@ -88,9 +85,5 @@ proof fn name_fits_its_swaps(segments: [Segment], name: [Char], path: [Char], at
       path[later] == name[later] or path[later] == swap_case(name[later])
     })
 
-  if at < name.size and at < path.size {
-    prove stands_for(segments[at], path[at], false)
-      == stands_for(:literal(name[at]), path[at], true)
-    name_fits_its_swaps(segments, name, path, at + 1)
-  }
+  if at < name.size and at < path.size { name_fits_its_swaps(segments, name, path, at + 1) }
 }
