@@ -1,8 +1,8 @@
 // Why swapping a path's letters for their partners changes no answer when case is ignored.
-import ./expansion { Plain, matches_from, stands_for, swap_case, written_out }
+import ./expansion { Plain, matches_from, swap_case, written_out }
 import ./grammar { Token }
 import ./layout { reads_as }
-import ./meaning { ends_folder, fits }
+import ./meaning { fits }
 import ./segments { Segment }
 import ./selecting
 
