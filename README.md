@@ -24,7 +24,7 @@ fn main() {
 
 | Call | What it does |
 |-|-|
-| `parse(text)` | Returns a Pattern, or fails with a ParseError, which has a `problem` and a `position`. Positions count characters from 0. |
+| `parse(text, ignore_case: false)` | Returns a Pattern, or fails with a ParseError, which has a `problem` and a `position`. Positions count characters from 0. |
 | `pattern.matches(path)` | Says whether the whole path matches. |
 | `pattern.bases()` | Returns every folder where a search should start, each with a final slash, or "" for the top. Fails with TooManyBases if there are more than 1,000. |
 | `pattern.base()` | Returns one folder that every match begins with, with a final slash, or "" if there's none. |
@@ -44,7 +44,7 @@ rest of it is its pattern. Any other is an inclusion. Nothing is trimmed. So
 
 | Call | What it does |
 |-|-|
-| `parse_selection(entries)` | Returns a Selection, or fails at the first faulty entry with an EntryError. That has the `entry`'s number, a `position` that counts any `!`, and a `problem`, which is `:in_pattern(problem)`, or `:exclusion_first` if entry 0 is an exclusion. The empty list selects nothing. |
+| `parse_selection(entries, ignore_case: false)` | Returns a Selection, or fails at the first faulty entry with an EntryError. That has the `entry`'s number, a `position` that counts any `!`, and a `problem`, which is `:in_pattern(problem)`, or `:exclusion_first` if entry 0 is an exclusion. The empty list selects nothing. |
 | `selection.selects(path)` | Says whether the path is selected. |
 | `selection.deciding_entry(path)` | Returns the number of the entry that decides, or none. |
 | `selection.can_skip(folder)` | Says that each inclusion would skip the folder alone, or has a later exclusion that matches it or a folder above it. Nothing below it is then selected. |
@@ -54,6 +54,27 @@ rest of it is its pattern. Any other is an inclusion. Nothing is trimmed. So
 Deciding a path or a folder takes time in proportion to the list's total length times the path's, at
 worst. `bases` also decides each base as a folder, so it can take 20 seconds for 100,000 entries in
 1,000 folders.
+
+## Ignoring case
+Case matters unless you pass `ignore_case: true` to `parse` or `parse_selection`. For a selection, that
+covers every entry, inclusions and exclusions alike. So
+`parse_selection(["**/*.jpg", "!**/cache"], ignore_case: true)` selects `IMG_1.JPG`, but not
+`Cache/d.jpg`.
+
+- Each of `A` to `Z` counts as the same as its partner in `a` to `z`, anywhere in the pattern or the
+  path, even after a backslash or in an escaped name.
+- **No other character has a partner,** so `é` and `É` still differ.
+- A class matches a letter if it lists the letter or its partner, singly, in a range or by a class
+  name. A negated class matches a letter only if it lists neither.
+- The same texts are mistakes, at the same positions. So `[a-Z]` is still a backward range, and
+  `[[:UPPER:]]` an unknown class name.
+- **A base stops before the first letter,** as it does before a class, since the disk may spell that
+  letter either way. So `src/**` has the base "", and `../2027/Trip/*` has "../2027/". `can_skip` keeps
+  the walk out of the other folders.
+
+That brings a walk's limit, which is described below, forward to the first letter. **When case is
+ignored, a walk finds nothing for `link/*` if `link` is a symbolic link, or for `src/../docs/*`.** To
+search such a folder, make it the walk's root and leave it out of the pattern.
 
 ## Writing a walker
 Walk down from each of the `bases()`, enter a folder unless you `can_skip` it, and keep the files that
@@ -82,11 +103,11 @@ fn main() {
 A walk from `base()` can miss files: the base of `{/etc,../lib,./src}/*` is empty, and going down from
 the top comes to none of those.
 
-Each alternative's own base is what it spells before its first wildcard or class, up to the last
-slash. `bases()` lists those once each, in code point order. It leaves one out if a walk from another
-reaches it, which means that it begins with the other, and none of its further names is empty, `.`
-or `..`. So `{*.md,docs/*,../lib/*}` has the bases "" and "../lib/". If there are more than 1,000
-before any is left out, it fails, though the pattern still matches.
+Each alternative's own base is what it spells before its first wildcard or class, or letter if case is
+ignored, up to the last slash. `bases()` lists those once each, in code point order. It leaves one out
+if a walk from another reaches it, which means that it begins with the other, and none of its further
+names is empty, `.` or `..`. So `{*.md,docs/*,../lib/*}` has the bases "" and "../lib/". If there are
+more than 1,000 before any is left out, it fails, though the pattern still matches.
 
 A walk has a limit. **It doesn't follow a symbolic link below its base, and never comes to a `.` or
 `..` after a wildcard.** So if `link` is a link to a folder, `{link,docs}/*` finds its files, but
@@ -98,6 +119,7 @@ demo/main.stet is a small walker to start from:
 
     stet build demo/main.stet -o tmp/demo
     tmp/demo . 'core/**/m*.{stet,tests}' '!core/proofs'
+    tmp/demo --ignore-case . '*.MD'
 
 ## Patterns
 | Write | To match |
@@ -110,9 +132,9 @@ demo/main.stet is a small walker to start from:
 | `{png,svg}` | Any of the alternatives, which may be empty, nested, or hold slashes and wildcards |
 | `\*` | The character after the backslash, even in a class |
 
-Paths are compared as they're spelled, with `/` as the only separator. Case matters, wildcards match
-names that begin with a dot, and `.` and `..` are ordinary names. So `src/**` doesn't match `./src/a`,
-but does match `src/../secret`: resolve a path first if a match grants access to it.
+Paths are compared as they're spelled, with `/` as the only separator. Case matters by default,
+wildcards match names that begin with a dot, and `.` and `..` are ordinary names. So `src/**` doesn't
+match `./src/a`, but does match `src/../secret`: resolve a path first if a match grants access to it.
 
 A class with an unescaped `/` written in it is reported as an unclosed `[`, unless it's negated. That
 catches `src/[ab/*.[ch]`, and leaves `[^/]`, `[\/]` and `[+-9]` valid. These still go unnoticed:
@@ -133,6 +155,7 @@ holds, such as `a//b`. It also enters the top. `base` stops at any class, so for
 and it may stop early after a long run such as `{,a/}{,a/}…`.
 
 ## What's proved
+Each of these holds whether or not case is ignored, unless it says otherwise.
 - **Only two stars cross folders.** A single star, a `?` and a class never match a separator. If a
   pattern has no `**`, a path that matches it has no more slashes than the pattern does.
 - **A folder that can be skipped holds no path that matches.** Its final slash makes no difference,
@@ -140,12 +163,14 @@ and it may stop early after a long run such as `{,a/}{,a/}…`.
 - **Any other folder that isn't skipped has a matching path below it,** or spelled as itself with a
   final slash.
 - **Every path that matches begins with `base()`.** That is empty or ends with a slash, and has
-  every folder that the pattern spells out before its first wildcard, class or brace.
+  every folder that the pattern spells out before its first wildcard, class or brace, or letter if
+  case is ignored.
 - **When `bases()` succeeds, every path that matches begins with one of them.** Each is the own base
   of an alternative, with the braces written out, and they're in order, with no repeats. Each
   alternative's own base is reached from exactly one of them, going by how the two are spelled.
 - **`bases()` fails just if the alternatives have more than 1,000 different bases.**
-- **An escaped name always parses, and matches that name and no other.**
+- **An escaped name always parses, and matches that name and no other.** If case is ignored, it
+  matches just that name with any of its letters swapped for their partners.
 - **Braces match just what their alternatives would, written out.** This goes from the pattern's
   text, as core/grammar.stet reads it, to the answer, as core/expansion.stet defines it. Stars
   are read before braces are written out, so `*{*,a}` has two single stars and no `**`.
@@ -168,7 +193,10 @@ and it may stop early after a long run such as `{,a/}{,a/}…`.
   its position as written.
 - **Adding an exclusion never selects more, and adding an inclusion never selects less,** wherever in
   the list it goes.
-- **An escaped name, as the only entry, selects that name and no other.**
+- **An escaped name, as the only entry, selects just what it matches as a pattern.**
+- **When case is ignored, swapping letters of a path for their partners never changes** whether it
+  matches, whether it's selected, or which entry decides. The rules for letters and classes are part
+  of core/expansion.stet's definition of matching.
 - **A folder that a selection skips holds no selected path.** It skips just the folders that the table
   above says, with or without a final slash, but never "", "." or "./".
 - **Every selected path begins with the selection's `base()`, and with one of its `bases()`** if that
@@ -184,6 +212,9 @@ and it may stop early after a long run such as `{,a/}{,a/}…`.
   Mistakes are planted among valid parts, to see that the right one is named.
 - That the definition of a selection says what this page does. Generated lists are compared with a
   model that matches each folder afresh, and their bases with those of the inclusions in braces.
+- That the definition of ignoring case says what this page does. Each ASCII character is tried against
+  every other, and classes against the same class when case matters. The models ignore case too.
+- That swapping a folder's letters doesn't change whether it's skipped, when case is ignored.
 - That a selection's `base` is the deepest folder that its inclusions share, and the errors' messages.
 - Which characters a named class such as `[:digit:]` holds, since the grammar shares that table.
 - That `base` also has the folders that alternatives share, as in `{src/a,src/b}/*`.

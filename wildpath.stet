@@ -43,7 +43,8 @@ pub type Pattern { segments: List<Segment> }
   claim leads_forward(@segments)
 
 // Fails at the first mistake that it finds in the pattern. With `ignore_case`, each of the letters
-// A to Z counts as the same as its partner in a to z. No other character has a partner.
+// A to Z counts as the same as its partner in a to z. No other character has a partner. The bases
+// then stop before the first letter, since a path may spell it either way.
 pub fn parse(text: Str, ignore_case: Bool = false) -> Pattern fails ParseError {
   claim terminates
   claim if succeeds { result.segments.size <= 2 * text.size }
@@ -61,7 +62,8 @@ fn pattern_of(take segments: List<Segment>, ignore_case: Bool) -> Pattern {
   Pattern { segments: if ignore_case { letter_case.ignore(segments) } else { segments } }
 }
 
-// Returns whether the whole path matches. It's compared as it's spelled, with `/` between names.
+// Returns whether the whole path matches. It's compared as it's spelled, with `/` between names,
+// and case matters unless the pattern was parsed to ignore it.
 pub fn Pattern.matches(self, path: Str) -> Bool {
   claim terminates
   claim result == meaning.is_match(@segments, path.char_list())
