@@ -214,7 +214,8 @@ Each of these holds whether or not case is ignored, unless it says otherwise.
   model that matches each folder afresh, and their bases with those of the inclusions in braces.
 - That the definition of ignoring case says what this page does. Each ASCII character is tried against
   every other, and classes against the same class when case matters. The models ignore case too.
-- That swapping a folder's letters doesn't change whether it's skipped, when case is ignored.
+- That case matters by default, and that when it's ignored, swapping a folder's letters doesn't change
+  whether it's skipped.
 - That a selection's `base` is the deepest folder that its inclusions share, and the errors' messages.
 - Which characters a named class such as `[:digit:]` holds, since the grammar shares that table.
 - That `base` also has the folders that alternatives share, as in `{src/a,src/b}/*`.
