@@ -155,19 +155,23 @@ holds, such as `a//b`. It also enters the top. `base` stops at any class, so for
 and it may stop early after a long run such as `{,a/}{,a/}…`.
 
 ## What's proved
-Each of these holds whether or not case is ignored, unless it says otherwise.
+Each of these holds whether or not case is ignored, unless it says otherwise. They're about how paths
+are spelled, and not about a disk. So they don't say that a walk finds every file that's selected: it
+can miss some, as "Writing a walker" and "Ignoring case" describe.
+
+For a pattern:
 - **Only two stars cross folders.** A single star, a `?` and a class never match a separator. If a
   pattern has no `**`, a path that matches it has no more slashes than the pattern does.
 - **A folder that can be skipped holds no path that matches.** Its final slash makes no difference,
   and "", "." and "./" are never skipped.
-- **Any other folder that isn't skipped has a matching path below it,** or spelled as itself with a
-  final slash.
+- **Apart from those three, every folder is skipped unless a path below it could match.** The folder's
+  own path with a final slash counts as below it.
 - **Every path that matches begins with `base()`.** That is empty or ends with a slash, and has
   every folder that the pattern spells out before its first wildcard, class or brace, or letter if
   case is ignored.
 - **When `bases()` succeeds, every path that matches begins with one of them.** Each is the own base
   of an alternative, with the braces written out, and they're in order, with no repeats. Each
-  alternative's own base is reached from exactly one of them, going by how the two are spelled.
+  alternative's own base is reached from exactly one of them.
 - **`bases()` fails just if the alternatives have more than 1,000 different bases.**
 - **An escaped name always parses, and matches that name and no other.** If case is ignored, it
   matches just that name with any of its letters swapped for their partners.
@@ -187,6 +191,8 @@ Each of these holds whether or not case is ignored, unless it says otherwise.
     up to its end, that range is reported.
   - A reported position holds what the mistake names: a `[`, a `{`, a `[:`, a final backslash, or a
     range whose ends are the wrong way round.
+
+For a selection:
 - **The last entry that applies decides,** and a path is selected just if that's an inclusion. This
   goes from the entries' text to the answer, as core/selecting.stet defines it.
 - **`parse_selection` fails just if an entry is faulty,** and reports the first, with its mistake and
@@ -194,9 +200,6 @@ Each of these holds whether or not case is ignored, unless it says otherwise.
 - **Adding an exclusion never selects more, and adding an inclusion never selects less,** wherever in
   the list it goes.
 - **An escaped name, as the only entry, selects just what it matches as a pattern.**
-- **When case is ignored, swapping letters of a path for their partners never changes** whether it
-  matches, whether it's selected, or which entry decides. The rules for letters and classes are part
-  of core/expansion.stet's definition of matching.
 - **A folder that a selection skips holds no selected path.** It skips just the folders that the table
   above says, with or without a final slash, but never "", "." or "./".
 - **Every selected path begins with the selection's `base()`, and with one of its `bases()`** if that
@@ -204,6 +207,15 @@ Each of these holds whether or not case is ignored, unless it says otherwise.
   they're in order, with no repeats. Each own base is reached from exactly one of them, unless an own
   base that can be skipped reaches it.
 - **A selection's `bases()` fails just if its inclusions have more than 1,000 different bases.**
+
+That skipping and bases lose no selected path is proved from the entries' text. Exactly which folders
+are skipped and which bases are listed or counted is proved from the parsed entries, and only tested
+from their text.
+
+For both:
+- **When case is ignored, swapping letters of a path for their partners never changes** whether it
+  matches, whether it's selected, or which entry decides. The rules for letters and classes are part
+  of core/expansion.stet's definition of matching.
 - **No pattern, list or path causes a panic,** and every call ends.
 
 ## What's only tested
