@@ -207,10 +207,78 @@ test "ignoring case, the demo fails as it does otherwise" with scenarios {
   })
 }
 
-// NOTES.md asks whether this should change.
-test "ignoring case, a walk follows no link and comes to no dots after a letter" with scenarios {
-  with_links(() => {
-    pattern = each("link/*", "out/*", "src/./ui/*", "src/../docs/*")
-    expect run_command("--ignore-case project {pattern}") == CommandResult {}
+// In /data/p, `link` leads to `real`, and `out` leads to a folder outside.
+fn with_spellings(scene: fn()) {
+  names = [
+    "README.md", "real/r.txt", "src/a.c", "src/ui/b.c", "lib/l.c", "Photos/a.jpg", "PHOTOS/b.jpg",
+  ]
+  var paths: List<Text> = names.map(name => "/data/p/{name}")
+  paths.push("/data/other/o.c")
+  scenarios.run(main, autostart: false, files: paths.map(path => (path[..], ""[..])), () => {
+    file_details.make_symlink("real", "/data/p/link")
+    file_details.make_symlink("../other", "/data/p/out")
+    scene()
+  })
+}
+
+fn in_any_case(entries: Str) -> CommandResult { run_command("--ignore-case /data/p {entries}") }
+
+test "ignoring case, the demo gets through the links, dots and empty names in a base"
+    with scenarios {
+  with_spellings(() => {
+    expect in_any_case("link/*") == CommandResult { stdout: "link/r.txt\n" }
+    expect in_any_case("LINK/*") == CommandResult { stdout: "link/r.txt\n" }
+    expect in_any_case(`{link,real}/*`) == CommandResult { stdout: "link/r.txt\nreal/r.txt\n" }
+    expect in_any_case("SRC/./UI/*") == CommandResult { stdout: "src/./ui/b.c\n" }
+    expect in_any_case("src//ui/*") == CommandResult { stdout: "src//ui/b.c\n" }
+    expect in_any_case("*.md link/*") == CommandResult { stdout: "README.md\n" }
+  })
+}
+
+test "ignoring case, the demo lists each path once, in the order of the disk's spellings"
+    with scenarios {
+  photos = CommandResult { stdout: "PHOTOS/b.jpg\nPhotos/a.jpg\n" }
+  with_spellings(() => {
+    expect in_any_case("photos/**") == photos
+    expect in_any_case("photos/** Photos/*") == photos
+    expect in_any_case("src/** SRC/ui/*") == CommandResult { stdout: "src/a.c\nsrc/ui/b.c\n" }
+    expect in_any_case("SRC/* lib/*") == CommandResult { stdout: "lib/l.c\nsrc/a.c\n" }
+    expect in_any_case("gone/*") == CommandResult {}
+  })
+}
+
+test "ignoring case, the demo refuses a base that leaves the folder, unless it can be skipped"
+    with scenarios {
+  with_spellings(() => {
+    for entries in ["src/../lib/*", "gone/../lib/*", "out/*", "out/gone/*", "src/* out/*"] {
+      refusal = in_any_case(entries)
+      expect refusal.exit_code == 1 and refusal.stdout == "" and refusal.stderr != ""
+      expect refusal == run_command("/data/p {entries}")
+    }
+
+    expect in_any_case("OUT/*") == in_any_case("out/*")
+    expect in_any_case("out/* lib/* !OUT") == CommandResult { stdout: "lib/l.c\n" }
+  })
+}
+
+test "ignoring case, the demo warns of too many bases, and searches each spelling of the shared one"
+    with scenarios {
+  many = `{a,b}`.repeat(10)
+  stderr = "demo: files may be missed, since the pattern has more than 1000 different bases\n"
+  with_spellings(() => {
+    expect in_any_case("photos/\{{many}/,}*")
+      == CommandResult { stdout: "PHOTOS/b.jpg\nPhotos/a.jpg\n", stderr }
+    expect in_any_case("LINK/\{{many}/,}*") == CommandResult { stdout: "link/r.txt\n", stderr }
+    expect in_any_case("OUT/{many}/*").exit_code == 1
+    expect in_any_case("out/{many}/* !OUT") == CommandResult { stderr }
+  })
+}
+
+// [!L] matches l only while case matters.
+test "ignoring case, the demo searches a base that's only excluded when case matters"
+    with scenarios {
+  with_spellings(() => {
+    expect run_command("/data/p lib/* link/* ![!L]*") == CommandResult {}
+    expect in_any_case("lib/* link/* ![!L]*") == CommandResult { stdout: "lib/l.c\nlink/r.txt\n" }
   })
 }
