@@ -1,4 +1,5 @@
 import file_details
+import shlex
 import server/scenarios { CommandResult, run_command }
 
 fn with_project(scene: fn()) {
@@ -281,4 +282,113 @@ test "ignoring case, the demo searches a base that's only excluded when case mat
     expect run_command("/data/p lib/* link/* ![!L]*") == CommandResult {}
     expect in_any_case("lib/* link/* ![!L]*") == CommandResult { stdout: "lib/l.c\nlink/r.txt\n" }
   })
+}
+
+table Name    | text: Str {
+  two_folders | "a"
+  in_capitals | "A"
+  only_other  | "b"
+  link        | "l"
+  beside_link | "L"
+  way_out     | "o"
+  other_out   | "O"
+  digit       | "1"
+  dot         | "."
+  dots        | ".."
+  empty       | ""
+}
+
+table Ending | text: Str {
+  everything | "**"
+  names      | "*"
+  one_file   | "F"
+  not_upper  | "[!A-L]"
+}
+
+data Drawn { names: List<Name>, ending: Ending }
+type FewDrawn = List<Drawn> where it.size <= 2
+
+// A long path would be on no disk, so only the first few names are written.
+fn Drawn.text(self) -> Text {
+  @names.first_items(3).map(name => "{name.text}/").join("") + @ending.text
+}
+
+// Each `l` is a link to a folder inside, and each `o` is a link to one outside.
+fn with_maze(scene: fn()) {
+  folders = ["", "a/", "a/a/", "a/B/", "A/", "A/A/", "A/1/", "B/", "L/", "L/a/", "1/", "1/A/"]
+  var paths: List<Text> = folders.map(folder => "/data/p/{folder}f")
+  paths.push("/data/other/f")
+  scenarios.run(main, autostart: false, files: paths.map(path => (path[..], ""[..])), () => {
+    file_details.make_symlink("a", "/data/p/l")
+    file_details.make_symlink("../1", "/data/p/A/l")
+    file_details.make_symlink("../other", "/data/p/o")
+    file_details.make_symlink("../../other", "/data/p/A/o")
+    scene()
+  })
+}
+
+fn run_in_maze(words: [Text]) -> CommandResult {
+  run_command("/data/p " + shlex.join(words.map(word => word[..])))
+}
+
+fn every_spelling(base: Str) -> List<Text> {
+  var spelled: List<Text> = [""]
+  for char in base.chars {
+    forms = Set.of([char.lower_ascii(), char.upper_ascii()]).keys()
+    spelled = spelled.flat_map(start => forms.map(form => "{start}{form}"))
+  }
+
+  spelled
+}
+
+// The model runs the demo without the option, from each spelling of each base in turn.
+fn check_ignoring_case(entries: [Text]) {
+  selection = wildpath.parse_selection(entries, ignore_case: true)
+  inclusions = entries.filter(entry => not entry.starts_with("!"))
+  bases = wildpath.parse("\{{inclusions.join(",")}}").bases()
+  searches = bases
+    .filter(base => not selection.can_skip(base))
+    .flat_map(base => every_spelling(base))
+    .map(start => run_in_maze(["{start}**"]))
+
+  run = run_in_maze(entries + ["--ignore-case"])
+  if searches.any(search => search.exit_code != 0) {
+    expect run.exit_code == 1 and run.stdout == "" and run.stderr != ""
+    return
+  }
+
+  found = Set.of(searches.map(search => search.stdout).join("").lines())
+  expect run.exit_code == 0 and run.stderr == ""
+  expect run.stdout.lines().sorted()
+    == found.keys().filter(path => selection.selects(path)).sorted()
+
+  // Whatever the model says, no file is lost, and no refusal is hidden.
+  plain = run_in_maze(entries)
+  for path in plain.stdout.lines() {
+    if selection.selects(path) { expect run.stdout.lines().has(path) }
+  }
+
+  if plain.exit_code != 0 {
+    expect wildpath.parse_selection(entries).bases().any(base => selection.can_skip(base))
+  }
+}
+
+test "ignoring case, any base of two names is searched in each spelling, or refused"
+    with scenarios {
+  first = each(Name.all)
+  with_maze(() => {
+    for second in Name.all {
+      check_ignoring_case([Drawn { names: [first, second], ending: :everything }.text()])
+    }
+  })
+}
+
+test "ignoring case, a drawn list loses no file and hides no refusal" (
+  first: Drawn,
+  exclusions: FewDrawn,
+  later: FewDrawn,
+) with scenarios {
+  entries =
+    [first.text()] + exclusions.map(drawn => "!{drawn.text()}") + later.map(drawn => drawn.text())
+  with_maze(() => check_ignoring_case(entries))
 }
