@@ -1,13 +1,7 @@
 # Notes
 
 ## Open questions
-- When case is ignored, should a walk still get through a symbolic link, or a `.`, `..` or empty name,
-  that an entry spells out? The ticket doesn't mention bases. `src/*` then matches `SRC/a`, so rule 3
-  makes a base stop before the first letter, and a walk passes none of those below its base. So with
-  `--ignore-case` the demo lists nothing for `link/*` or `src/./ui/*`, and doesn't refuse
-  `src/../docs/*`, just as for `[Ll]ink/*` today. Listing every spelling as a base would fail at ten
-  letters, and repeat files on a disk that ignores case. The other way is a new call that gives the
-  bases as they're written, for a walker to look up on the disk name by name.
+None.
 
 ## Rules that must always hold
 1. A single star never matches a separator. Nor does `?` or a class.
@@ -30,6 +24,8 @@
 10. When case is ignored, swapping letters of a path for their partners never changes whether it
     matches, whether it's selected, or which entry decides. The rules above hold then too.
 11. Case matters unless a caller asks to ignore it, and the choice costs other callers no time.
+12. Ignoring case never loses a file that the demo lists without it and that's still selected, unless
+    the run fails. It never hides the refusal of a folder that can't be skipped.
 
 ## Other rules
 - Two stars cross folders even inside a name, so `src/**.png` matches `src/ui/a.png`.
@@ -78,10 +74,16 @@
   The ones that it skips still count toward the limit of 1,000. Each is decided as a folder, so the
   time for that is rule 9's, and not rule 5's.
 - The demo takes one or more entries. For a faulty one it prints only the error, and exits with 2.
-- With `--ignore-case`, the demo still prints each path as it's spelled on the disk.
+- With `--ignore-case`, the demo's bases are those that it has without the option, in every spelling
+  that the disk has. It leaves out just those that can be skipped when case is ignored. It refuses one
+  if that would be refused as it's written, or in any of those spellings.
+- To find those spellings, the demo has to list each folder in which a base has a name with a letter.
+  It fails if it can't. It prints each path as it's spelled on the disk.
 - The demo walks the bases in order, and passes over one that's missing or isn't a folder. At the
   first that it refuses or can't walk, it reports that, lists nothing and exits with 1.
-- The demo lists a file once for each spelling that it comes to, so twice for `{src,./src}/*`.
+- The demo lists a file once for each spelling that it comes to, so twice for `{src,./src}/*`, but
+  never twice in the same spelling.
 - If `bases()` fails, the demo warns on standard error that files may be missed, and walks from
   the deepest folder that the inclusions' `base()`s share, unless that can be skipped. The warning
-  doesn't change its exit code.
+  doesn't change its exit code. With `--ignore-case`, both go by the bases as they're written, and it
+  walks every spelling of that folder.

@@ -72,33 +72,130 @@ covers every entry, inclusions and exclusions alike. So
   letter either way. So `src/**` has the base "", and `../2027/Trip/*` has "../2027/". `can_skip` keeps
   the walk out of the other folders.
 
-That brings a walk's limit, which is described below, forward to the first letter. **When case is
-ignored, a walk finds nothing for `link/*` if `link` is a symbolic link, or for `src/../docs/*`.** To
-search such a folder, make it the walk's root and leave it out of the pattern.
+**Don't walk from those shorter bases.** A walk's limit, which is described below, would then begin at
+the first letter, and `link/*` would find nothing if `link` is a symbolic link. Start from the bases as
+they're written, as the walker below does.
 
 ## Writing a walker
 Walk down from each of the `bases()`, enter a folder unless you `can_skip` it, and keep the files that
 are selected. Spell each path with its base in front. A pattern is walked in the same way.
 
+**When case is ignored,** find where to start like this:
+1. Parse the inclusions again, with case mattering, and take their `bases()`. Leave the exclusions out,
+   since one such as `![!A]*` excludes more when case matters.
+2. Drop each base that the selection which ignores case `can_skip`.
+3. Refuse a base that leads out of your root as it's written, even if the disk doesn't have it.
+4. Look the base up on the disk a name at a time, following links, and keep every spelling of each name.
+5. Walk from each spelling, unless you have to refuse it. Two walks can overlap, so keep each path once.
+
+This is demo/main.stet, which does all of that. The package's tests run it.
+
 ```stet
+import cli
 import io
-import local/wildpath
+import local/wildpath { Selection }
 
-fn main() {
-  root: Path = "project"
-  tests = wildpath.parse_selection(["**/*.test.js", "!**/node_modules", "!.git/"])
-  for base in tests.bases() {
-    // This fails if the base leads out of the root, as "../lib/" and "/etc/" do.
-    start = if base.is_empty() { root } else { root.resolve_inside(base) }
-    if io.stat(start)?.kind != :folder { continue }
+type Entries = List<Text> where it.size > 0
 
-    for found in io.walk(start, enter: folder => not tests.can_skip(base + folder)) {
-      path = base + found.name
-      if found.stat.kind is :file and tests.selects(path) { Console.print(path) }
-    }
+// Lists the files in a folder that the entries select. Each entry is a pattern to include, or a !
+// and a pattern to exclude. The last one that applies to a file decides.
+data Options {
+  folder: cli.File,
+  entries: Entries,
+  ignore_case: Bool,  // count A to Z as the same as a to z
+}
+
+Options is cli.Cli { folder as "FOLDER", entries as "ENTRY" }
+
+fn main() -> u8 {
+  options = cli.read<Options>("demo") catch e { return cli.report(e) }
+  selection = wildpath.parse_selection(options.entries, options.ignore_case) catch e {
+    return io.report(2, "demo: {e}")
+  }
+
+  root = options.folder.path()
+  if io.stat(root)?.kind != :folder { return io.report(1, "demo: {root} isn't a folder") }
+  starts = if options.ignore_case {
+    // The selection's own bases stop before a letter, so take them whole, as they're written.
+    written = wildpath.parse_selection(options.entries.filter(entry => not entry.starts_with("!")))
+    spellings_of(root, bases_of(written).filter(base => not selection.can_skip(base)))
+  } else {
+    bases_of(selection)
+  }
+
+  // Nothing is printed until every walk has ended, so a base that's refused leaves no partial list.
+  // When case is ignored, two walks can come to the same path.
+  paths = Set.of(starts.flat_map(start => selected_below(root, start, selection)))
+  for path in paths { Console.print(path) }
+  0
+}
+
+fn bases_of(selection: Selection) -> List<Text> {
+  selection.bases() catch e {
+    Log.line("demo: files may be missed, since {e}")
+    base = selection.base()
+    if selection.can_skip(base) { [] } else { [base] }
   }
 }
+
+// A pattern is free to lead out of the root by /, .. or a link, so this fails if it does.
+fn folder_at(root: Path, base: Str) -> Path? {
+  path = if base.is_empty() { root } else { root.resolve_inside(base) }
+  if io.stat(path)?.kind == :folder { path } else { none }
+}
+
+fn selected_below(root: Path, base: Str, selection: Selection) -> List<Text> {
+  start = folder_at(root, base) else return []
+  var paths = List<Text>()
+  for entry in io.walk(start, enter: folder => not selection.can_skip(base + folder)) {
+    path = base + entry.name
+    if entry.stat.kind is :file and selection.selects(path) { paths.push(path) }
+  }
+
+  paths
+}
+
+// A folder's names, grouped by their lower case.
+type Listing = Map<Text, List<Text>>
+
+// Returns each way that the disk spells the bases, in order. It lists no folder twice.
+fn spellings_of(root: Path, bases: [Text]) -> List<Text> {
+  var found = Set<Text>(), listings = Map<Text, Listing>()
+  for base in bases {
+    _ = folder_at(root, base)  // This refuses the base as it's written, even if it's missing.
+    var folders: List<Text> = [""]
+    names = base.split('/').list()
+    for name in names[..names.size - 1] {
+      folders = folders.flat_map(folder => {
+        names_like(root, folder, name, edit listings).map(spelled => "{folder}{spelled}/")
+      })
+    }
+
+    found.extend(folders)
+  }
+
+  found.keys().sorted()
+}
+
+fn names_like(root: Path, folder: Str, name: Str, edit listings: Map<Text, Listing>) -> List<Text> {
+  // No folder lists `.` or the empty name, but a name without letters has only one spelling.
+  if not name.bytes.any(byte => byte.is_letter()) { return [name] }
+
+  if not listings.has(folder) {
+    path = folder_at(root, folder) else return []
+    listings[folder] = io.list_names(path).group_by(listed => listed.lower_ascii())
+  }
+
+  // Some disks open a name that they don't list, such as Été for été.
+  listings[folder].get(name.lower_ascii()) else [name]
+}
 ```
+
+To try it from this folder:
+
+    stet build demo/main.stet -o tmp/demo
+    tmp/demo . 'core/**/m*.{stet,tests}' '!core/proofs'
+    tmp/demo --ignore-case . '*.MD'
 
 A walk from `base()` can miss files: the base of `{/etc,../lib,./src}/*` is empty, and going down from
 the top comes to none of those.
@@ -113,13 +210,8 @@ A walk has a limit. **It doesn't follow a symbolic link below its base, and neve
 `..` after a wildcard.** So if `link` is a link to a folder, `{link,docs}/*` finds its files, but
 `*/*` and `{*.md,link/*}` don't, since their only base is "". And `*/../a` finds nothing. **A selection
 has the same limit,** since a base below another is left out even if it's a link. The list `link/*`,
-`docs/*` finds the files in `link`, but the list `*.md`, `link/*` doesn't.
-
-demo/main.stet is a small walker to start from:
-
-    stet build demo/main.stet -o tmp/demo
-    tmp/demo . 'core/**/m*.{stet,tests}' '!core/proofs'
-    tmp/demo --ignore-case . '*.MD'
+`docs/*` finds the files in `link`, but the list `*.md`, `link/*` doesn't. For the walker above, that's
+the same whether or not case is ignored.
 
 ## Patterns
 | Write | To match |
@@ -157,7 +249,7 @@ and it may stop early after a long run such as `{,a/}{,a/}…`.
 ## What's proved
 Each of these holds whether or not case is ignored, unless it says otherwise. They're about how paths
 are spelled, and not about a disk. So they don't say that a walk finds every file that's selected: it
-can miss some, as "Writing a walker" and "Ignoring case" describe.
+can miss some, as "Writing a walker" describes.
 
 For a pattern:
 - **Only two stars cross folders.** A single star, a `?` and a class never match a separator. If a
@@ -233,7 +325,8 @@ For both:
 - That `base` also has the folders that alternatives share, as in `{src/a,src/b}/*`.
 - That an escaped name can be an alternative in braces.
 - The demo, on a simulated disk. For pairs of roots in braces, it lists just what it does for each
-  alone, or refuses the pair.
+  alone, or refuses the pair. When it ignores case, drawn lists find just what it finds without the
+  option from each spelling of their bases, and no file is lost or refusal hidden.
 - The time that each call takes, and so that `bases` doesn't expand the braces. test/growth.stet
   checks, on hostile kinds of pattern, that it grows only in proportion to the pattern's or the list's
   length, and to the path's. test/large.stet runs large inputs with limits on their time.

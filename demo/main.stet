@@ -1,5 +1,5 @@
 // A program that uses the package. It starts in each of the selection's bases, and enters only the
-// folders that can't be skipped.
+// folders that can't be skipped. README.md shows this code, for others to copy.
 import cli
 import io
 import wildpath { Selection }
@@ -16,11 +16,45 @@ data Options {
 
 Options is cli.Cli { folder as "FOLDER", entries as "ENTRY" }
 
-fn selected_below(root: Path, base: Str, selection: Selection) -> List<Text> {
-  // A pattern is free to begin with / or .., so it's up to the walker to refuse those.
-  start = if base.is_empty() { root } else { root.resolve_inside(base) }
-  if io.stat(start)?.kind != :folder { return [] }
+fn main() -> u8 {
+  options = cli.read<Options>("demo") catch e { return cli.report(e) }
+  selection = wildpath.parse_selection(options.entries, options.ignore_case) catch e {
+    return io.report(2, "demo: {e}")
+  }
 
+  root = options.folder.path()
+  if io.stat(root)?.kind != :folder { return io.report(1, "demo: {root} isn't a folder") }
+  starts = if options.ignore_case {
+    // The selection's own bases stop before a letter, so take them whole, as they're written.
+    written = wildpath.parse_selection(options.entries.filter(entry => not entry.starts_with("!")))
+    spellings_of(root, bases_of(written).filter(base => not selection.can_skip(base)))
+  } else {
+    bases_of(selection)
+  }
+
+  // Nothing is printed until every walk has ended, so a base that's refused leaves no partial list.
+  // When case is ignored, two walks can come to the same path.
+  paths = Set.of(starts.flat_map(start => selected_below(root, start, selection)))
+  for path in paths { Console.print(path) }
+  0
+}
+
+fn bases_of(selection: Selection) -> List<Text> {
+  selection.bases() catch e {
+    Log.line("demo: files may be missed, since {e}")
+    base = selection.base()
+    if selection.can_skip(base) { [] } else { [base] }
+  }
+}
+
+// A pattern is free to lead out of the root by /, .. or a link, so this fails if it does.
+fn folder_at(root: Path, base: Str) -> Path? {
+  path = if base.is_empty() { root } else { root.resolve_inside(base) }
+  if io.stat(path)?.kind == :folder { path } else { none }
+}
+
+fn selected_below(root: Path, base: Str, selection: Selection) -> List<Text> {
+  start = folder_at(root, base) else return []
   var paths = List<Text>()
   for entry in io.walk(start, enter: folder => not selection.can_skip(base + folder)) {
     path = base + entry.name
@@ -30,26 +64,37 @@ fn selected_below(root: Path, base: Str, selection: Selection) -> List<Text> {
   paths
 }
 
-fn print_selected(root: Path, selection: Selection) {
-  bases: List<Text> = selection.bases() catch e {
-    Log.line("demo: files may be missed, since {e}")
-    base = selection.base()
-    if selection.can_skip(base) { [] } else { [base] }
+// A folder's names, grouped by their lower case.
+type Listing = Map<Text, List<Text>>
+
+// Returns each way that the disk spells the bases, in order. It lists no folder twice.
+fn spellings_of(root: Path, bases: [Text]) -> List<Text> {
+  var found = Set<Text>(), listings = Map<Text, Listing>()
+  for base in bases {
+    _ = folder_at(root, base)  // This refuses the base as it's written, even if it's missing.
+    var folders: List<Text> = [""]
+    names = base.split('/').list()
+    for name in names[..names.size - 1] {
+      folders = folders.flat_map(folder => {
+        names_like(root, folder, name, edit listings).map(spelled => "{folder}{spelled}/")
+      })
+    }
+
+    found.extend(folders)
   }
 
-  // Nothing is printed until every walk has ended, so a base that's refused leaves no partial list.
-  paths = bases.flat_map(base => selected_below(root, base, selection))
-  for path in paths { Console.print(path) }
+  found.keys().sorted()
 }
 
-fn main() -> u8 {
-  options = cli.read<Options>("demo") catch e { return cli.report(e) }
-  selection = wildpath.parse_selection(options.entries, options.ignore_case) catch e {
-    return io.report(2, "demo: {e}")
+fn names_like(root: Path, folder: Str, name: Str, edit listings: Map<Text, Listing>) -> List<Text> {
+  // No folder lists `.` or the empty name, but a name without letters has only one spelling.
+  if not name.bytes.any(byte => byte.is_letter()) { return [name] }
+
+  if not listings.has(folder) {
+    path = folder_at(root, folder) else return []
+    listings[folder] = io.list_names(path).group_by(listed => listed.lower_ascii())
   }
 
-  root = options.folder.path()
-  if io.stat(root)?.kind != :folder { return io.report(1, "demo: {root} isn't a folder") }
-  print_selected(root, selection)
-  0
+  // Some disks open a name that they don't list, such as Été for été.
+  listings[folder].get(name.lower_ascii()) else [name]
 }

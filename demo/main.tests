@@ -392,3 +392,11 @@ test "ignoring case, a drawn list loses no file and hides no refusal" (
     [first.text()] + exclusions.map(drawn => "!{drawn.text()}") + later.map(drawn => drawn.text())
   with_maze(() => check_ignoring_case(entries))
 }
+
+const readme: [u8] = embed "../README.md"
+const source: [u8] = embed "main.stet"
+
+test "the walker in README.md is the one that these tests run" {
+  code = source[source.find_bytes("import cli") else panic("the demo has no imports")..]
+  expect readme.contains(code.replace("import wildpath", "import local/wildpath"))
+}
