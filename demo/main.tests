@@ -284,6 +284,17 @@ test "ignoring case, the demo searches a base that's only excluded when case mat
   })
 }
 
+test "ignoring case, an absolute pattern has to spell just the folder's own path exactly"
+    with scenarios {
+  refusal = CommandResult { exit_code: 1, stderr: "error: it isn't inside the folder\n" }
+  with_spellings(() => {
+    expect in_any_case("/data/p/src/*") == CommandResult { stdout: "/data/p/src/a.c\n" }
+    expect in_any_case("/data/p/SRC/*.C") == CommandResult { stdout: "/data/p/src/a.c\n" }
+    expect in_any_case("/data/P/src/*") == refusal
+    expect in_any_case("/etc/*") == refusal
+  })
+}
+
 table Name    | text: Str {
   two_folders | "a"
   in_capitals | "A"
