@@ -404,6 +404,25 @@ test "ignoring case, a drawn list loses no file and hides no refusal" (
   with_maze(() => check_ignoring_case(entries))
 }
 
+test "an absolute pattern inside the folder lists what the relative one does" (drawn: Drawn)
+    with scenarios {
+  // The folder may be given by a link, and then a pattern can begin with either of its paths.
+  (root, top) = each(
+    ("/data/p", "/data/p/"),
+    ("/data/p/", "//data/./p//"),
+    ("/data/Alias", "/data/p/"),
+    ("/data/Alias", "/data/Alias/"),
+  )
+  option = each("", "--ignore-case")
+  with_maze(() => {
+    file_details.make_symlink("p", "/data/Alias")
+    relative = run_command("{option} {root} ./{drawn.text()}")
+    stdout = relative.stdout.lines().map(path => "{top}{path}\n").join("")
+    expect run_command("{option} {root} {top}./{drawn.text()}")
+      == CommandResult { ..relative, stdout }
+  })
+}
+
 const readme: [u8] = embed "../README.md"
 const source: [u8] = embed "main.stet"
 
