@@ -86,6 +86,8 @@ are selected. Spell each path with its base in front. A pattern is walked in the
 2. Drop each base that the selection which ignores case `can_skip`.
 3. Refuse a base that leads out of your root as it's written, even if the disk doesn't have it.
 4. Look the base up on the disk a name at a time, following links, and keep every spelling of each name.
+   **In an absolute pattern, the part that names the root itself has to be spelled exactly.** So in
+   `/data/p`, `/data/p/SRC/*` finds `/data/p/src/a.c`, but `/data/P/src/*` is refused.
 5. Walk from each spelling, unless you have to refuse it. Two walks can overlap, so keep each path once.
 
 This is demo/main.stet, which does all of that. The package's tests run it.
@@ -93,6 +95,7 @@ This is demo/main.stet, which does all of that. The package's tests run it.
 ```stet
 import cli
 import io
+import system
 import local/wildpath { Selection }
 
 type Entries = List<Text> where it.size > 0
@@ -182,7 +185,9 @@ fn names_like(root: Path, folder: Str, name: Str, edit listings: Map<Text, Listi
   if not name.bytes.any(byte => byte.is_letter()) { return [name] }
 
   if not listings.has(folder) {
-    path = folder_at(root, folder) else return []
+    // An absolute base begins above the root, and that part has to be spelled exactly.
+    inside = folder_at(root, folder) catch system.OutsideError.absolute_outside { return [name] }
+    path = inside else return []
     listings[folder] = io.list_names(path).group_by(listed => listed.lower_ascii())
   }
 
@@ -326,7 +331,8 @@ For both:
 - That an escaped name can be an alternative in braces.
 - The demo, on a simulated disk. For pairs of roots in braces, it lists just what it does for each
   alone, or refuses the pair. When it ignores case, drawn lists find just what it finds without the
-  option from each spelling of their bases, and no file is lost or refusal hidden.
+  option from each spelling of their bases, and no file is lost or refusal hidden. Drawn absolute
+  patterns list what the relative ones do.
 - The time that each call takes, and so that `bases` doesn't expand the braces. test/growth.stet
   checks, on hostile kinds of pattern, that it grows only in proportion to the pattern's or the list's
   length, and to the path's. test/large.stet runs large inputs with limits on their time.

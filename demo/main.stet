@@ -2,6 +2,7 @@
 // folders that can't be skipped. README.md shows this code, for others to copy.
 import cli
 import io
+import system
 import wildpath { Selection }
 
 type Entries = List<Text> where it.size > 0
@@ -91,7 +92,9 @@ fn names_like(root: Path, folder: Str, name: Str, edit listings: Map<Text, Listi
   if not name.bytes.any(byte => byte.is_letter()) { return [name] }
 
   if not listings.has(folder) {
-    path = folder_at(root, folder) else return []
+    // An absolute base begins above the root, and that part has to be spelled exactly.
+    inside = folder_at(root, folder) catch system.OutsideError.absolute_outside { return [name] }
+    path = inside else return []
     listings[folder] = io.list_names(path).group_by(listed => listed.lower_ascii())
   }
 
