@@ -1,6 +1,8 @@
+import codec
 import file_details
 import shlex
-import server/scenarios { CommandResult, run_command }
+import system
+import server/scenarios { CommandResult, run_command, start_command }
 
 fn with_project(scene: fn()) {
   names = ["a.png", "docs/b.png", "src/c.png", "src/main.c", "src/ui/d.svg"]
@@ -420,6 +422,31 @@ test "an absolute pattern inside the folder lists what the relative one does" (d
     stdout = relative.stdout.lines().map(path => "{top}{path}\n").join("")
     expect run_command("{option} {root} {top}./{drawn.text()}")
       == CommandResult { ..relative, stdout }
+  })
+}
+
+fn with_raw_files(paths: [List<u8>], scene: fn()) {
+  names = paths.map(path => system.decode_file_name(path))
+  with_files(names.map(name => name[..]), scene)
+}
+
+// A CommandResult holds text, in which a byte that isn't UTF-8 looks the same as its escape.
+fn printed_bytes(words: Str) -> List<u8> {
+  demo = start_command(words)
+  expect demo.wait_for_exit(1m) == 0
+  demo.stdout_bytes()
+}
+
+fn as_lines(paths: [List<u8>]) -> List<u8> { paths.flat_map(path => concat([path, "\n"])) }
+
+test "the demo prints the bytes of a name that isn't UTF-8" with scenarios {
+  paths = ["636166e92e6a7067", "64ff2f612e6a7067", "71f48fbba92e6a7067"][..].map(
+    hex => codec.from_hex(hex) else panic("it isn't hexadecimal")
+  )
+  option = each("", "--ignore-case")
+  with_raw_files(paths, () => {
+    expect printed_bytes("{option} project **/*.jpg") == as_lines(paths)
+    expect printed_bytes("{option} project caf?.jpg") == as_lines(paths[..1])
   })
 }
 
