@@ -26,6 +26,7 @@ None.
 11. Case matters unless a caller asks to ignore it, and the choice costs other callers no time.
 12. Ignoring case never loses a file that the demo lists without it and that's still selected, unless
     the run fails. It never hides the refusal of a folder that can't be skipped.
+13. Each line of the demo's list is, byte for byte, the path of one selected file.
 
 ## Other rules
 - Two stars cross folders even inside a name, so `src/**.png` matches `src/ui/a.png`.
@@ -73,6 +74,8 @@ None.
 - A selection's bases are those of its inclusions, pooled as one pattern's, less those that it skips.
   The ones that it skips still count toward the limit of 1,000. Each is decided as a folder, so the
   time for that is rule 9's, and not rule 5's.
+- To the demo, a byte that isn't UTF-8 is one character, in a name or an entry. So is each byte of
+  the private-use characters that Stet keeps for such bytes, U+10FE80 to U+10FEFF.
 - The demo takes one or more entries. For a faulty one it prints only the error, and exits with 2.
 - With `--ignore-case`, the demo's bases are those that it has without the option, in every spelling
   that the disk has. It leaves out just those that can be skipped when case is ignored. It refuses one

@@ -90,6 +90,10 @@ are selected. Spell each path with its base in front. A pattern is walked in the
    `/data/p`, `/data/p/SRC/*` finds `/data/p/src/a.c`, but `/data/P/src/*` is refused.
 5. Walk from each spelling, unless you have to refuse it. Two walks can overlap, so keep each path once.
 
+**When you print the list,** write each path's own bytes, which `system.raw_name_bytes` gives. In the
+text of a name that isn't UTF-8, each bad byte is one private-use character. That's the text to match,
+but printing it names a file that doesn't exist.
+
 This is demo/main.stet, which does all of that. The package's tests run it.
 
 ```stet
@@ -129,7 +133,9 @@ fn main() -> u8 {
   // Nothing is printed until every walk has ended, so a base that's refused leaves no partial list.
   // When case is ignored, two walks can come to the same path.
   paths = Set.of(starts.flat_map(start => selected_below(root, start, selection)))
-  for path in paths { Console.print(path) }
+
+  // A name that isn't UTF-8 has escapes in its text, so printing that would name another file.
+  for path in paths { Stdout.write(system.raw_name_bytes("{path}\n")) }
   0
 }
 

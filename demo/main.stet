@@ -36,7 +36,9 @@ fn main() -> u8 {
   // Nothing is printed until every walk has ended, so a base that's refused leaves no partial list.
   // When case is ignored, two walks can come to the same path.
   paths = Set.of(starts.flat_map(start => selected_below(root, start, selection)))
-  for path in paths { Console.print(path) }
+
+  // A name that isn't UTF-8 has escapes in its text, so printing that would name another file.
+  for path in paths { Stdout.write(system.raw_name_bytes("{path}\n")) }
   0
 }
 
