@@ -450,6 +450,17 @@ test "the demo prints the bytes of a name that isn't UTF-8" with scenarios {
   })
 }
 
+test "the demo lists nothing if a selected path holds a line feed" with scenarios {
+  stderr = `demo: a selected path holds a line feed: x\n/etc/passwd` + "\n"
+  option = each("", "--ignore-case")
+  with_files(["a.txt", "x\n/etc/passwd"], () => {
+    expect run_command("{option} project **") == CommandResult { exit_code: 1, stderr }
+    expect run_command("{option} project **/passwd") == CommandResult { exit_code: 1, stderr }
+    expect run_command("{option} project *.txt") == CommandResult { stdout: "a.txt\n" }
+    expect run_command("{option} project ** !x?") == CommandResult { stdout: "a.txt\n" }
+  })
+}
+
 const readme: [u8] = embed "../README.md"
 const source: [u8] = embed "main.stet"
 
