@@ -461,6 +461,52 @@ test "the demo lists nothing if a selected path holds a line feed" with scenario
   })
 }
 
+// Side by side, some of these make valid UTF-8, including the characters that stand for bad bytes.
+const name_parts: List<List<u8>> = [
+  ['a'],
+  ['A'],
+  [' '],
+  ['\n'],
+  ['\r'],
+  ['\\', 'n'],
+  [0x1b],
+  [0xc3],
+  [0xa9],
+  [0xff],
+  [0xf4, 0x8f, 0xbb],
+]
+
+fn odd_name(picks: [u8]) -> List<u8> {
+  ['n'] + picks.first_items(4).flat_map(pick => name_parts[Int(pick) % name_parts.size])
+}
+
+type OddFiles = List<(List<u8>, List<u8>)> where it.size <= 4
+
+test "whatever the names, each line is the path of one selected file, or nothing is listed" (
+  drawn: OddFiles,
+) with scenarios {
+  paths = drawn.map(((folder, name)) => concat([odd_name(folder), "/", odd_name(name)]))
+  lists: List<List<Text>> = [["**"], ["**", "!*/n?"], ["na/*", "nA/*", "n\n/*"]]
+  entries = each(lists)
+  ignore_case = each(false, true)
+  selection = wildpath.parse_selection(entries, ignore_case)
+  selected = Set.of(paths).keys().filter(path => selection.selects(system.decode_file_name(path)))
+
+  with_raw_files(paths + [copy "other/n".bytes], () => {
+    option = if ignore_case { "--ignore-case" } else { "" }
+    demo = start_command("{option} project {shlex.join(entries.map(entry => entry[..]))} !other")
+    exit_code = demo.wait_for_exit(1m)
+    if selected.any(path => path.has('\n')) {
+      expect exit_code == 1 and demo.stdout_bytes() == []
+      expect demo.stderr().count("\n") == 1 and demo.stderr().contains(`\n`)
+    } else {
+      expect exit_code == 0
+      expect demo.stdout_bytes().split('\n').map(line => copy line).sorted()
+        == (selected + [[]]).sorted()
+    }
+  })
+}
+
 const readme: [u8] = embed "../README.md"
 const source: [u8] = embed "main.stet"
 
