@@ -76,6 +76,9 @@ None.
   time for that is rule 9's, and not rule 5's.
 - To the demo, a byte that isn't UTF-8 is one character, in a name or an entry. So is each byte of
   the private-use characters that Stet keeps for such bytes, U+10FE80 to U+10FEFF.
+- If a path that the demo would print holds a line feed, it lists nothing and exits with 1. It names
+  the first such path on one line of standard error, with `\n` for each line feed and other control
+  characters escaped. A carriage return is printed in the list as it is.
 - The demo takes one or more entries. For a faulty one it prints only the error, and exits with 2.
 - With `--ignore-case`, the demo's bases are those that it has without the option, in every spelling
   that the disk has. It leaves out just those that can be skipped when case is ignored. It refuses one

@@ -92,7 +92,8 @@ are selected. Spell each path with its base in front. A pattern is walked in the
 
 **When you print the list,** write each path's own bytes, which `system.raw_name_bytes` gives. In the
 text of a name that isn't UTF-8, each bad byte is one private-use character. That's the text to match,
-but printing it names a file that doesn't exist.
+but printing it names a file that doesn't exist. And print nothing if a selected path holds a line feed,
+since whatever reads the list would take the rest of it for another path, such as `/etc/passwd`.
 
 This is demo/main.stet, which does all of that. The package's tests run it.
 
@@ -133,6 +134,16 @@ fn main() -> u8 {
   // Nothing is printed until every walk has ended, so a base that's refused leaves no partial list.
   // When case is ignored, two walks can come to the same path.
   paths = Set.of(starts.flat_map(start => selected_below(root, start, selection)))
+  print_list(paths.into_list())
+}
+
+// Prints one path on each line, and returns the exit code.
+fn print_list(paths: [Text]) -> u8 {
+  // What follows a line feed would be read as another path, which could be anywhere.
+  if paths.first_where(path => path.has('\n')) is some(path) {
+    shown = system.unquoted_line(path.replace("\n", `\n`))
+    return io.report(1, "demo: a selected path holds a line feed: {shown}")
+  }
 
   // A name that isn't UTF-8 has escapes in its text, so printing that would name another file.
   for path in paths { Stdout.write(system.raw_name_bytes("{path}\n")) }
@@ -338,7 +349,8 @@ For both:
 - The demo, on a simulated disk. For pairs of roots in braces, it lists just what it does for each
   alone, or refuses the pair. When it ignores case, drawn lists find just what it finds without the
   option from each spelling of their bases, and no file is lost or refusal hidden. Drawn absolute
-  patterns list what the relative ones do.
+  patterns list what the relative ones do. With names of drawn bytes, each line is the path of one
+  selected file, or else nothing is listed.
 - The time that each call takes, and so that `bases` doesn't expand the braces. test/growth.stet
   checks, on hostile kinds of pattern, that it grows only in proportion to the pattern's or the list's
   length, and to the path's. test/large.stet runs large inputs with limits on their time.

@@ -36,6 +36,16 @@ fn main() -> u8 {
   // Nothing is printed until every walk has ended, so a base that's refused leaves no partial list.
   // When case is ignored, two walks can come to the same path.
   paths = Set.of(starts.flat_map(start => selected_below(root, start, selection)))
+  print_list(paths.into_list())
+}
+
+// Prints one path on each line, and returns the exit code.
+fn print_list(paths: [Text]) -> u8 {
+  // What follows a line feed would be read as another path, which could be anywhere.
+  if paths.first_where(path => path.has('\n')) is some(path) {
+    shown = system.unquoted_line(path.replace("\n", `\n`))
+    return io.report(1, "demo: a selected path holds a line feed: {shown}")
+  }
 
   // A name that isn't UTF-8 has escapes in its text, so printing that would name another file.
   for path in paths { Stdout.write(system.raw_name_bytes("{path}\n")) }
