@@ -63,6 +63,23 @@ test decide {
   ["a "], "a"            => (false, none)
 }
 
+const mixed: List<Text> = ["a/b.c", "!a", `a/k\*`, "a/*.h", "!a/x.h", "d/e", "!d/", "d/e"]
+
+// Entries that are just paths take their turns among the others.
+test decide {
+  mixed, "a/k*"        => (true, 2)
+  mixed, "a/y.h"       => (true, 3)
+  mixed, "d/e"         => (true, 7)
+  mixed, "a/b.c"       => (false, 1)
+  mixed, "a/kk"        => (false, 1)
+  mixed, "a/x.h"       => (false, 4)
+  mixed, "d/f"         => (false, 6)
+  mixed, "A/Y.H"       => (false, none)
+  mixed, "A/Y.H", true => (true, 3)
+  mixed, "D/E", true   => (true, 7)
+  mixed, "A/X.H", true => (false, 4)
+}
+
 test "an escaped name, as the only entry, selects itself and no other" (rest: Text, other: Text) {
   name = each("", "!") + rest
   selection = parse_selection([escape(name)])
