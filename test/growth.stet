@@ -111,6 +111,46 @@ fn check_selections() {
   check("bases of many entries", size => (selections[size].bases().size == 2) catch _ { false })
 }
 
+// How a list of plain paths is written. `path` has an N where each entry has its own number.
+table Manifest  | mark: Str | path: Str {
+  one_folder    | ""        | "src/N.png"
+  many_folders  | ""        | "src/N/a.png"
+  escaped       | ""        | `!pages/[N]/{é}*`
+  exclusions    | "!"       | "src/N/a.png"
+  whole_folders | "!"       | "src/N/"
+}
+
+// The long job has more paths and a longer list, so a plain entry may add nothing for each path.
+fn check_manifest(manifest: Manifest, ignore_case: Bool) {
+  paths = List.filled_by(200 * scale, n => manifest.path.replace("N", "{n}"))
+  entries = paths.map(path => manifest.mark + wildpath.escape(path))
+  counts = [200, 200 * scale]
+  selections = counts.map(count => {
+    wildpath.parse_selection(["*.c"] + entries[..count] + ["!*.o"], ignore_case)
+  })
+
+  name = if ignore_case { "{manifest} in any case" } else { "{manifest}" }
+  check("select from {name}", size => paths[..counts[size]].all(path => {
+    selections[size].deciding_entry(path) is not none and not selections[size].selects("x{path}")
+  }))
+  check("skip among {name}", size => {
+    paths[..counts[size]].all(path => selections[size].can_skip("{path}/x"))
+  })
+}
+
+// Each of a deep path's folders is in play, since the entries begin with all of them.
+fn check_deep_entries() {
+  paths = [path_of(200), path_of(200 * scale)]
+  lists: [List<Text>; 2] = [[paths[0], "!{paths[0]}/"], [paths[1], "!{paths[1]}/"]]
+  check("parse deep paths", size => {
+    wildpath.parse_selection(lists[size]).selects(paths[size]) catch _ { false }
+  })
+
+  selections = lists.map(list => wildpath.parse_selection(list))
+  check("select a deep path", size => selections[size].deciding_entry("{paths[size]}/x") == 1)
+  check("skip a deep folder", size => selections[size].can_skip(paths[size]))
+}
+
 type Nesting = side_by_side | in_first | in_second
 
 // It has no wildcards, and its alternatives differ only in length, so `base` can't stop early.
@@ -177,6 +217,11 @@ fn main() {
     for nesting in Nesting.all { check_bases(nesting) }
     for nesting in Nesting.all { check_too_many_bases(nesting) }
     check_selections()
+    for manifest in Manifest.all {
+      for ignore_case in [false, true] { check_manifest(manifest, ignore_case) }
+    }
+
+    check_deep_entries()
     check_few_bases()
     check_names()
   })

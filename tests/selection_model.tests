@@ -132,6 +132,29 @@ test "generated lists agree with the model when case is ignored" (
   check_against_model(texts.map(text => text.upper_ascii()), ignore_case: true)
 }
 
+// Most of these entries are just paths, and several may name the same one.
+data Mostly { is_exclusion: Bool, is_upper: Bool, path: u8, has_star: (Bool, Bool) }
+
+fn Mostly.text(self) -> Text {
+  path = paths[Int(@path) % paths.size]
+  mark = if @is_exclusion { "!" } else { "" }
+  star = if @has_star == (true, true) { "*" } else { "" }
+  mark + (if @is_upper { path.upper_ascii() } else { path.replace("é", `\é`) }) + star
+}
+
+type MostlyList = List<Mostly> where it.size <= 12
+
+test "lists of plain paths agree with the model" (first: Mostly, rest: MostlyList) {
+  texts = ([Mostly { ..first, is_exclusion: false }] + rest).map(entry => entry.text())
+  check_against_model(texts, ignore_case: each(false, true))
+}
+
+test "every pair of short plain paths agrees with the model" {
+  short = ["", "/", ".", "./", "a", "a/", "A", "a//", "a/a", "a/A/", "a/.", "a/../", "/a"]
+  (first, second) = (each("", "!") + each(short), each("", "!") + each(short))
+  check_against_model(["a/*/a", first, second], ignore_case: each(false, true))
+}
+
 test "when case is ignored, swapping a path's letters changes no answer" (
   first: List<Token>,
   rest: DrawnList,
