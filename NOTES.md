@@ -1,7 +1,9 @@
 # Notes
 
 ## Open questions
-None.
+- Does "no slower" cover `parse_selection` itself? It now indexes each plain path, which makes it
+  slower by 0.1 to 0.5 µs for each such entry, once. I took that as the price of a quick list. To
+  spare callers who decide only a path or two, indexing would have to be a call of its own.
 
 ## Rules that must always hold
 1. A single star never matches a separator. Nor does `?` or a class.
@@ -20,7 +22,8 @@ None.
 8. Adding an exclusion never selects more, and adding an inclusion never selects less. Any escaped
    name, as the only entry, selects just what rule 4 says that it matches.
 9. A selection decides a path or a folder in time that's at most in proportion to the list's total
-   length times the path's, however deep the path is.
+   length times the path's, however deep the path is. An entry that's just a path, escaped or not,
+   adds next to nothing to that time, and the last entry that applies still decides.
 10. When case is ignored, swapping letters of a path for their partners never changes whether it
     matches, whether it's selected, or which entry decides. The rules above hold then too.
 11. Case matters unless a caller asks to ignore it, and the choice costs other callers no time.
@@ -68,6 +71,7 @@ None.
   whose last name is empty, `.` or `..` doesn't count.
 - The first faulty entry is reported, at a position that counts its `!`. An exclusion as entry 0 is
   a mistake of its own, ahead of any other.
+- An entry is "just a path" if it has no wildcard, class or braces, so `{a}` and `[a]` aren't.
 - An entry that's just `!` is an exclusion with the empty pattern, which applies only to the path "".
 - A selection skips a folder just if each inclusion would skip it alone, or has a later exclusion
   that matches it or a folder above it. It never skips "", "." or "./".

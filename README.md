@@ -51,9 +51,11 @@ rest of it is its pattern. Any other is an inclusion. Nothing is trimmed. So
 | `selection.bases()` | Returns the bases that the inclusions would have as alternatives of one pattern, less those that can be skipped. Fails with TooManyBases as that pattern would. |
 | `selection.base()` | Returns the deepest folder that the inclusions' `base()`s share, to fall back on if `bases()` fails. |
 
-Deciding a path or a folder takes time in proportion to the list's total length times the path's, at
-worst. `bases` also decides each base as a folder, so it can take 20 seconds for 100,000 entries in
-1,000 folders.
+**An entry that's just a path adds next to nothing to the time for each file or folder,** so a list can
+be a whole manifest. That goes for inclusions and exclusions, escaped or not, and with case ignored or
+not. Pass each name through `escape`, since an entry with a wildcard, a class or braces is tried on its
+own. Those take time in proportion to their total length times the path's, at worst. `bases` also
+decides each base as a folder, so it can take 20 seconds for 100,000 such entries in 1,000 folders.
 
 ## Ignoring case
 Case matters unless you pass `ignore_case: true` to `parse` or `parse_selection`. For a selection, that
@@ -353,4 +355,5 @@ For both:
   selected file, or else nothing is listed.
 - The time that each call takes, and so that `bases` doesn't expand the braces. test/growth.stet
   checks, on hostile kinds of pattern, that it grows only in proportion to the pattern's or the list's
-  length, and to the path's. test/large.stet runs large inputs with limits on their time.
+  length, and to the path's, and that plain paths add no time for each file. test/large.stet runs large
+  inputs with limits on their time, and test/manifest.sh runs the demo on 100,000 real files.

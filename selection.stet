@@ -9,7 +9,11 @@
 part of wildpath
 
 // A parsed list of entries, which can be used on any number of paths.
-pub type Selection { entries: List<Entry> }
+pub type Selection {
+  entries: List<Entry>,
+  plain: PathIndex,    // The entries that are just paths.
+  others: List<Size>,  // The numbers of the rest, which have to be tried one by one.
+}
 
 type Entry { pattern: Pattern, is_exclusion: Bool }
 
@@ -32,27 +36,35 @@ pub fn parse_selection(texts: [Text], ignore_case: Bool = false) -> Selection fa
     }
   }
 
-  var entries = List<Entry>()
+  var entries = List<Entry>(), plain = PathIndex.new(ignore_case), others = List<Size>()
   for number, text in texts {
     invariant entries.size == number and every done in 0..number {
       selecting.is_valid(done, texts[done].char_list())
         and is_read_from(entries[done], texts[done].char_list(), ignore_case)
     }
 
-    entries.push(parse_entry(number, text.char_list(), ignore_case))
+    (entry, path) = parse_entry(number, text.char_list(), ignore_case)
+    match path {
+      some(chars) => plain.add(number, chars, entry.is_exclusion)
+      none => others.push(number)
+    }
+
+    entries.push(entry)
   }
 
-  Selection { entries }
+  Selection { entries, plain, others }
 }
 
-fn parse_entry(number: Size, text: [Char], ignore_case: Bool) -> Entry fails EntryError {
+// Also returns the entry's path, if it's just a path.
+fn parse_entry(number: Size, text: [Char], ignore_case: Bool) -> (Entry, List<Char>?)
+    fails EntryError {
   claim succeeds == selecting.is_valid(number, text)
   claim if fails error {
     error.entry == number and selecting.is_mistake_in(error, text)
   }
 
-  claim if succeeds { is_read_from(result, text, ignore_case) } by {
-    applies_as_written(result, text, ignore_case)
+  claim if succeeds { is_read_from(result.0, text, ignore_case) } by {
+    applies_as_written(result.0, text, ignore_case)
   }
 
   is_exclusion = text.first() == '!'
@@ -66,7 +78,8 @@ fn parse_entry(number: Size, text: [Char], ignore_case: Bool) -> Entry fails Ent
     fail EntryError { entry: number, problem: :in_pattern(e.problem), position: start + e.position }
   }
 
-  Entry { pattern: pattern_of(segments, ignore_case), is_exclusion }
+  path = path_index.plain_path(segments)
+  (Entry { pattern: pattern_of(segments, ignore_case), is_exclusion }, path)
 }
 
 // Returns whether the last entry that applies to the path is an inclusion.
@@ -88,7 +101,17 @@ pub fn Selection.deciding_entry(self, path: Str) -> Int? {
   }
 
   chars = path.char_list()
-  @entries.find_last_where(entry => entry.applies_to(chars))
+  @last_entry(@plain.last_to_apply(chars), entry => entry.applies_to(chars))
+}
+
+// Returns the last entry that passes the test, given the last plain one that does.
+fn Selection.last_entry(self, last_plain: Number, passes: fn(Entry) -> Bool) -> Int? {
+  for number in reverse @others {
+    if number < last_plain { break }
+    if passes(@entries[number]) { return number }
+  }
+
+  if last_plain >= 0 { last_plain } else { none }
 }
 
 // Returns true if each inclusion would skip the folder alone, or has a later exclusion that matches
@@ -111,23 +134,11 @@ pub fn Selection.can_skip(self, folder: Str) -> Bool {
 
   prefix = prefix_below(folder) else return false
   prove prefix == below
-  for at, entry in reverse @entries {
-    invariant every done in at..@entries.size {
-      if @entries[done].is_exclusion {
-        not meaning.is_folder_match(@entries[done].pattern.segments, prefix)
-      } else {
-        matcher.rules_out(@entries[done].pattern.segments, prefix)
-      }
-    }
+  last = @last_entry(@plain.last_for_folder(prefix), entry => entry.bears_on_folder(prefix))
+    else return true
 
-    // This overrules every earlier inclusion, and the later ones have been ruled out.
-    if entry.excludes_a_folder(prefix) { return true }
-    if not entry.is_exclusion and not matcher.rules_out(entry.pattern.segments, prefix) {
-      return false
-    }
-  }
-
-  true
+  // An exclusion overrules every earlier inclusion, and the later ones have been ruled out.
+  @entries[last].is_exclusion
 }
 
 // Returns every folder where a search should start. These are the bases that the inclusions would
@@ -284,6 +295,12 @@ fn Entry.applies_to(self, path: [Char]) -> Bool {
   claim result == applies(self, path)
 
   matcher.matches(@pattern.segments, path) or @excludes_a_folder(path)
+}
+
+// Returns whether this excludes the folder or one above it, or could include a path below it.
+fn Entry.bears_on_folder(self, prefix: [Char]) -> Bool {
+  @excludes_a_folder(prefix)
+    or (not @is_exclusion and not matcher.rules_out(@pattern.segments, prefix))
 }
 
 // Returns whether this is an exclusion that matches one of the path's folders.

@@ -39,6 +39,7 @@ pub fn parse(text: [Char]) -> List<Segment> fails ParseError {
   claim if succeeds { is_layout_of(result, tokens_of(text), ignore_case: false) }
 
   var segments = List<Segment>(), groups = List<Group>(), at: Size = 0
+  segments.reserve(text.size)
   spec var outermost: Size = 0
   spec var read = 0  // The number of tokens so far.
   while at < text.size {

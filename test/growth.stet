@@ -133,6 +133,7 @@ fn check_manifest(manifest: Manifest, ignore_case: Bool) {
   check("select from {name}", size => paths[..counts[size]].all(path => {
     selections[size].deciding_entry(path) is not none and not selections[size].selects("x{path}")
   }))
+
   check("skip among {name}", size => {
     paths[..counts[size]].all(path => selections[size].can_skip("{path}/x"))
   })
