@@ -14,6 +14,7 @@ pub type Selection {
   plain: PathIndex,    // The entries that are just paths.
   others: List<Size>,  // The numbers of the rest, which have to be tried one by one.
 }
+  claim is_index_of(@plain, @others, @entries)
 
 type Entry { pattern: Pattern, is_exclusion: Bool }
 
@@ -43,6 +44,8 @@ pub fn parse_selection(texts: [Text], ignore_case: Bool = false) -> Selection fa
         and is_read_from(entries[done], texts[done].char_list(), ignore_case)
     }
 
+    invariant plain.ignore_case == ignore_case and is_index_of(plain, others, entries)
+
     (entry, path) = parse_entry(number, text.char_list(), ignore_case)
     match path {
       some(chars) => plain.add(number, chars, entry.is_exclusion)
@@ -67,6 +70,10 @@ fn parse_entry(number: Size, text: [Char], ignore_case: Bool) -> (Entry, List<Ch
     applies_as_written(result.0, text, ignore_case)
   }
 
+  claim if succeeds and result.1 is some(path) {
+    path_index.spells(result.0.pattern.segments, path_index.folded(path, ignore_case), ignore_case)
+  }
+
   is_exclusion = text.first() == '!'
   if is_exclusion and number == 0 {
     fail EntryError { entry: number, problem: :exclusion_first, position: 0 }
@@ -79,7 +86,12 @@ fn parse_entry(number: Size, text: [Char], ignore_case: Bool) -> (Entry, List<Ch
   }
 
   path = path_index.plain_path(segments)
-  (Entry { pattern: pattern_of(segments, ignore_case), is_exclusion }, path)
+  pattern = pattern_of(segments, ignore_case)
+  proof if path is some(chars) {
+    path_index.literals_spell(pattern.segments, chars, ignore_case)
+  }
+
+  (Entry { pattern, is_exclusion }, path)
 }
 
 // Returns whether the last entry that applies to the path is an inclusion.
@@ -101,14 +113,13 @@ pub fn Selection.deciding_entry(self, path: Str) -> Int? {
   }
 
   chars = path.char_list()
-  @last_entry(@plain.last_to_apply(chars), entry => entry.applies_to(chars))
-}
+  proof plain_entries_apply(self, chars)
+  last_plain = @plain.last_to_apply(chars)
+  for at, number in reverse @others {
+    invariant every done in @others[at..] { not applies(@entries[done], chars) }
 
-// Returns the last entry that passes the test, given the last plain one that does.
-fn Selection.last_entry(self, last_plain: Number, passes: fn(Entry) -> Bool) -> Int? {
-  for number in reverse @others {
     if number < last_plain { break }
-    if passes(@entries[number]) { return number }
+    if @entries[number].applies_to(chars) { return number }
   }
 
   if last_plain >= 0 { last_plain } else { none }
@@ -127,18 +138,67 @@ pub fn Selection.can_skip(self, folder: Str) -> Bool {
   }
 
   spec below = folder.char_list() + if folder.ends_with("/") { [] } else { ['/'] }
-  claim result
-    == (folder is not ("" | "." | "./") and every number, entry in @entries {
-      entry.is_exclusion or entry.pattern.can_skip(folder) or is_overruled(@entries, number, below)
-    })
+  spec is_top = folder is "" | "." | "./"
+  claim if result {
+    not is_top and every number, entry in @entries {
+      if entry.pattern.can_skip(folder) returns skips {
+        entry.is_exclusion or skips or is_overruled(@entries, number, below)
+      }
+    }
+  } else {
+    is_top or any number, entry in @entries {
+      not entry.is_exclusion
+        and not is_overruled(@entries, number, below)
+        and if entry.pattern.can_skip(folder) returns skips { not skips }
+    }
+  }
 
   prefix = prefix_below(folder) else return false
   prove prefix == below
-  last = @last_entry(@plain.last_for_folder(prefix), entry => entry.bears_on_folder(prefix))
-    else return true
+  proof if folder.ends_with("/") { text_lemmas.last_char_is_slash(folder) }
+  last = @last_to_bear_on(prefix) else return true
 
   // An exclusion overrules every earlier inclusion, and the later ones have been ruled out.
   @entries[last].is_exclusion
+}
+
+// Returns the last entry that excludes the folder or one above it, or could include a path below
+// it.
+fn Selection.last_to_bear_on(self, prefix: [Char]) -> Int? {
+  proved require prefix.last() == '/'
+  claim if result is some(number) {
+    0 <= number < @entries.size
+      and if @entries[number].is_exclusion {
+        bears_on(@entries[number], prefix)
+      } else {
+        not matcher.rules_out(@entries[number].pattern.segments, prefix)
+      }
+  }
+
+  spec last = result else -1
+  claim every later, entry in @entries {
+    if later > last { not bears_on(entry, prefix) }
+  }
+
+  claim every later, entry in @entries {
+    if matcher.rules_out(entry.pattern.segments, prefix) returns skips {
+      later <= last or entry.is_exclusion or skips
+    }
+  }
+
+  proof plain_entries_bear_on(self, prefix)
+  last_plain = @plain.last_for_folder(prefix)
+  for at, number in reverse @others {
+    invariant every done in @others[at..] { not bears_on(@entries[done], prefix) }
+    invariant every done in @others[at..] {
+      @entries[done].is_exclusion or matcher.rules_out(@entries[done].pattern.segments, prefix)
+    }
+
+    if number < last_plain { break }
+    if @entries[number].bears_on_folder(prefix) { return number }
+  }
+
+  if last_plain >= 0 { last_plain } else { none }
 }
 
 // Returns every folder where a search should start. These are the bases that the inclusions would
@@ -297,7 +357,6 @@ fn Entry.applies_to(self, path: [Char]) -> Bool {
   matcher.matches(@pattern.segments, path) or @excludes_a_folder(path)
 }
 
-// Returns whether this excludes the folder or one above it, or could include a path below it.
 fn Entry.bears_on_folder(self, prefix: [Char]) -> Bool {
   @excludes_a_folder(prefix)
     or (not @is_exclusion and not matcher.rules_out(@pattern.segments, prefix))

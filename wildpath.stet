@@ -25,7 +25,7 @@ import ./core/meaning
 import ./core/mistake_lemmas
 import ./core/own_bases
 import ./core/parser
-import ./core/path_index { Number, PathIndex }
+import ./core/path_index { PathIndex }
 import ./core/segments { Segment, leads_forward, separator, starts_with_literals }
 import ./core/selecting
 import ./core/text_lemmas

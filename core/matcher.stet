@@ -3,6 +3,7 @@
 part proofs/matcher
 
 import ./dead_ends
+import ./expansion { stands_for }
 import ./grammar { max_size }
 import ./meaning {
   fits, has_match_after, is_folder_match, is_folder_match_at, is_match, starts_name,
@@ -61,6 +62,8 @@ pub fn rules_out(segments: [Segment], prefix: [Char]) -> Bool {
   claim if not result and prefix.size + segments.size <= max_size {
     has_match_after(segments, prefix)
   }
+
+  claim if not result and is_straight(segments) { begins_as(segments, prefix, prefix.size) }
 
   states = states_after(segments, prefix)
   if states.members.is_empty() { return true }
@@ -168,6 +171,7 @@ fn first_states(segments: [Segment]) -> StateSet {
   proved require leads_forward(segments)
   claim belongs(segments, result) and is_closed(segments, result.members, true)
   claim if starts_with_literals(segments, 1) { is_only_at(result.members, 0) }
+  claim if is_straight(segments) { are_all_at(result.members, 0) }
   claim every path: List<Char> {
     any_fits(segments, result.members, path, 0) == is_match(segments, path)
   }
@@ -189,8 +193,16 @@ fn states_after(segments: [Segment], text: [Char]) -> StateSet {
     }
   }
 
+  claim if is_straight(segments) and not result.members.is_empty() {
+    begins_as(segments, text, text.size)
+  }
+
   var current = first_states(segments), next = StateSet.new(segments.size)
   for position, char in text {
+    invariant if is_straight(segments) {
+      are_all_at(current.members, position) and begins_as(segments, text, position)
+    }
+
     invariant is_closed(segments, current.members, starts_name(text, position))
     invariant every path: List<Char> {
       if text.is_prefix_of(path) {
@@ -216,6 +228,12 @@ fn advance(segments: [Segment], current: StateSet, char: Char, edit next: StateS
         and segments[at] == :literal(char)
         and segments[at + 1] is :literal(_) {
       is_only_at(next.members, at + 1)
+    }
+  }
+
+  claim if is_straight(segments) {
+    every target in next.members {
+      any state in current.members { state_after(segments, state, char) == target }
     }
   }
 
@@ -253,6 +271,11 @@ fn add_free_moves(segments: [Segment], edit states: StateSet, at_name_start: Boo
     if is_only_at(old states.members, at) and segment is :literal(_) {
       is_only_at(states.members, at)
     }
+  }
+
+  claim if is_straight(segments)
+      and every state in old states.members { not state.skips_separator } {
+    states.members == old states.members
   }
 
   // This runs after each character, so it limits the states to follow, whatever the braces are.

@@ -1,6 +1,13 @@
 // Finds the last of a list's plain entries that bears on a path, in a time that doesn't depend on
 // how many there are. A plain entry is one that's just a path, with no wildcard, class or brace.
-import ./folder_tree { FolderTree, top }
+part proofs/path_index
+
+import ./expansion { stands_for }
+import ./folder_tree { FolderTree, child_of, top }
+import ./grammar { max_size }
+import ./layout { reads_as }
+import ./matcher
+import ./meaning { ends_folder, fits, has_match_after, is_folder_match, is_match }
 import ./segments { Segment, separator }
 
 // An entry's number, or -1 for none, so that the later of two is their `max`.
@@ -14,48 +21,71 @@ type Marks {
 }
 
 pub type PathIndex {
-  ignore_case: Bool,  // If this is set, the tree's names are in lower case.
+  pub readonly ignore_case: Bool,  // If this is set, the tree's names are in lower case.
   tree: FolderTree,
   marks: List<Marks>,  // By the folders' numbers.
+  pub readonly added: ProofOnly<List<Plain>>,
 }
+  claim @marks.size == @tree.paths.size
+  claim are_in_tree(@added, @tree.paths)
+  claim every folder, path in @tree.paths { are_marks(@marks[folder], path, @added) }
 
 pub fn PathIndex.new(ignore_case: Bool) -> PathIndex {
-  PathIndex { ignore_case, tree: FolderTree.new(), marks: [Marks {}] }
+  claim result.ignore_case == ignore_case and result.added.is_empty()
+
+  PathIndex { ignore_case, tree: FolderTree.new(), marks: [Marks {}], added: proof_only([]) }
 }
 
 // Returns the path that the segments spell, or none if they aren't just a path.
 pub fn plain_path(segments: [Segment]) -> List<Char>? {
+  claim if result is some(path) { segments == path.map(char => Segment.literal(char)) }
+
   if segments.any(segment => segment is not :literal(_)) { return none }
   segments.filter_map(segment => if segment is :literal(char) { char } else { none })
 }
 
-// The entries have to be added in order.
 pub fn PathIndex.add(edit self, number: Size, path: [Char], is_exclusion: Bool) {
+  proved require every earlier in @added { earlier.number < number }
+  spec plain = Plain { number, key: folded(path, old @ignore_case), is_exclusion }
+  claim @added == old @added + [plain] and @ignore_case == old @ignore_case
+
   key = key_of(path, @ignore_case)
   var folder = top, start: Size = 0
   for at, char in key {
+    invariant is_at(@tree.paths, folder, key, start, at)
+    invariant @marks.size == @tree.paths.size and are_in_tree(@added, @tree.paths)
+    invariant every other, spelled in @tree.paths {
+      are_marks_so_far(@marks[other], spelled, @added, plain, start)
+    }
+
     if char != separator { continue }
-    folder = @add_folder(folder, key[start..at])
+    folder = add_folder(edit @tree, edit @marks, folder, key[start..at])
     start = at + 1
     if not is_exclusion { @marks[folder].inclusion = number }
   }
 
-  whole = @add_folder(folder, key[start..])
+  whole = add_folder(edit @tree, edit @marks, folder, key[start..])
   @marks[whole].own = number
   if is_exclusion {
     @marks[whole].exclusion = number
     if start == key.size { @marks[folder].exclusion = number }
   }
+
+  @added = proof_only(@added + [plain])
 }
 
-fn PathIndex.add_folder(edit self, parent: Size, name: [Char]) -> Size {
-  folder = @tree.add(parent, name)
-  if folder == @marks.size { @marks.push(Marks {}) }
+fn add_folder(edit tree: FolderTree, edit marks: List<Marks>, parent: Size, name: [Char]) -> Size {
+  proved require parent < tree.paths.size, every char in name { char != '/' }
+
+  folder = tree.add(parent, name)
+  if folder == marks.size { marks.push(Marks {}) }
   folder
 }
 
 // Returns the last entry that's this path, or that excludes one of its folders.
 pub fn PathIndex.last_to_apply(self, path: [Char]) -> Number {
+  claim is_last(@added, :applies, folded(path, @ignore_case), result)
+
   if @tree.is_empty() { return -1 }
   key = key_of(path, @ignore_case)
   (exclusion, end) = @descend(key)
@@ -67,6 +97,9 @@ pub fn PathIndex.last_to_apply(self, path: [Char]) -> Number {
 // Returns the last entry that includes a path below the folder, or that excludes it or a folder
 // above it. The folder has its final slash.
 pub fn PathIndex.last_for_folder(self, prefix: [Char]) -> Number {
+  proved require prefix.last() == '/'
+  claim is_last(@added, :bears_on_folder, folded(prefix, @ignore_case), result)
+
   if @tree.is_empty() { return -1 }
   (exclusion, end) = @descend(key_of(prefix, @ignore_case))
   (folder, _) = end else return exclusion
@@ -76,8 +109,26 @@ pub fn PathIndex.last_for_folder(self, prefix: [Char]) -> Number {
 // Goes down through the key's folders, and returns the last entry that excludes one of them. If
 // they're all in the tree, it also returns the deepest, and where the name after that starts.
 fn PathIndex.descend(self, key: [Char]) -> (Number, (Size, Size)?) {
+  claim is_last(@added, :excludes_a_folder, key, result.0)
+  claim if result.1 is some((folder, start)) {
+    is_at(@tree.paths, folder, key, start, key.size)
+  } else {
+    every plain in @added { not key.is_prefix_of(plain.key) }
+  }
+
   var folder = top, start: Size = 0, exclusion: Number = -1
   for at, char in key {
+    invariant is_at(@tree.paths, folder, key, start, at)
+    invariant every plain in @added {
+      every slash in 0..at {
+        if excludes_at(plain, key, slash) { plain.number <= exclusion }
+      }
+    }
+
+    invariant exclusion == -1 or any plain in @added {
+      plain.number == exclusion and has(plain, :excludes_a_folder, key)
+    }
+
     if char != separator { continue }
     name = key[start..at]
     folder = @tree.find(folder, name) else return (exclusion, none)
@@ -90,5 +141,7 @@ fn PathIndex.descend(self, key: [Char]) -> (Number, (Size, Size)?) {
 }
 
 fn key_of(path: [Char], ignore_case: Bool) -> List<Char> {
+  claim result == folded(path, ignore_case)
+
   if ignore_case { path.map(char => char.lower_ascii()) } else { path }
 }

@@ -40,3 +40,13 @@ proof fn last_byte_is_slash(bytes: [u8]) {
   rest = bytes[utf8_width(bytes[0])..]
   if not rest.is_empty() { last_byte_is_slash(rest) }
 }
+
+pub proof fn last_char_is_slash(bytes: [u8]) {
+  require is_utf8(bytes), bytes.last() == '/'
+  decreases bytes.size
+
+  claim utf8_chars(bytes).last() == Int('/')
+
+  rest = bytes[utf8_width(bytes[0])..]
+  if not rest.is_empty() { last_char_is_slash(rest) }
+}

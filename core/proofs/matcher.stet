@@ -198,3 +198,19 @@ proof fn match_has_way_on(
 spec fn is_only_at(states: [State], at: Int) -> Bool {
   states.size == 1 and states[0].at == at and not states[0].skips_separator
 }
+
+// Each segment reads exactly one character, so a match has no choices to make.
+pub spec fn is_straight(segments: [Segment]) -> Bool {
+  every segment in segments { segment is :literal(_) | :class(_) }
+}
+
+// Each of the text's first `count` characters is read by the segment with the same index.
+pub spec fn begins_as(segments: [Segment], text: [Char], count: Int) -> Bool {
+  count <= segments.size
+    and count <= text.size
+    and every at in 0..count { stands_for(segments[at], text[at], ignore_case: false) }
+}
+
+spec fn are_all_at(states: [State], at: Int) -> Bool {
+  every state in states { state.at == at and not state.skips_separator }
+}

@@ -8,6 +8,15 @@ spec fn applies(entry: Entry, path: [Char]) -> Bool {
     or (entry.is_exclusion and meaning.is_folder_match(entry.pattern.segments, path))
 }
 
+// The entry excludes the folder or one above it, or it includes a path below it.
+spec fn bears_on(entry: Entry, prefix: [Char]) -> Bool {
+  if entry.is_exclusion {
+    meaning.is_folder_match(entry.pattern.segments, prefix)
+  } else {
+    meaning.has_match_after(entry.pattern.segments, prefix)
+  }
+}
+
 spec fn is_last_to_apply(entries: [Entry], number: Int, path: [Char]) -> Bool {
   0 <= number < entries.size
     and applies(entries[number], path)
@@ -33,6 +42,57 @@ proof fn applies_as_written(entry: Entry, text: [Char], ignore_case: Bool) {
     and layout.is_layout_of(entry.pattern.segments, tokens, ignore_case)
 
   claim is_read_from(entry, text, ignore_case)
+}
+
+// Each entry is either in the index, under the path that it spells, or among the others.
+spec fn is_index_of(index: PathIndex, others: [Size], entries: [Entry]) -> Bool {
+  (every plain in index.added {
+    0 <= plain.number < entries.size
+      and plain.is_exclusion == entries[plain.number].is_exclusion
+      and path_index.spells(entries[plain.number].pattern.segments, plain.key, index.ignore_case)
+  })
+    and (every j, number in others {
+      number < entries.size and every i in 0..j { others[i] < number }
+    })
+    and every number in 0..entries.size {
+      (any other in others { other == number })
+        or any plain in index.added { plain.number == number }
+    }
+}
+
+proof fn plain_entries_apply(selection: Selection, path: [Char]) {
+  spec index = selection.plain
+  claim every plain in index.added {
+    applies(selection.entries[plain.number], path)
+      == path_index.has(plain, :applies, path_index.folded(path, index.ignore_case))
+  } by {
+    segments = selection.entries[plain.number].pattern.segments
+    path_index.matches_its_key(segments, plain.key, path, index.ignore_case)
+    path_index.matches_its_folder(segments, plain, path, index.ignore_case)
+  }
+}
+
+proof fn plain_entries_bear_on(selection: Selection, prefix: [Char]) {
+  require prefix.size <= grammar.max_size
+
+  spec index = selection.plain
+  claim every plain in index.added {
+    bears_on(selection.entries[plain.number], prefix)
+      == path_index.has(plain, :bears_on_folder, path_index.folded(prefix, index.ignore_case))
+  } by {
+    segments = selection.entries[plain.number].pattern.segments
+    path_index.matches_below_its_folders(segments, plain.key, prefix, index.ignore_case)
+    path_index.matches_its_folder(segments, plain, prefix, index.ignore_case)
+  }
+
+  // The matcher isn't asked about these entries, but it would agree.
+  claim every plain in index.added {
+    matcher.rules_out(selection.entries[plain.number].pattern.segments, prefix)
+      != meaning.has_match_after(selection.entries[plain.number].pattern.segments, prefix)
+  } by {
+    segments = selection.entries[plain.number].pattern.segments
+    path_index.matches_below_its_folders(segments, plain.key, prefix, index.ignore_case)
+  }
 }
 
 // An exclusion after this entry matches one of the path's folders.

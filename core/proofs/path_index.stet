@@ -1,0 +1,168 @@
+// What the index's marks say, and why a plain entry's key stands for its segments.
+part of path_index
+
+// The key is the entry's path, in lower case if case is ignored.
+pub spec data Plain { number: Int, key: List<Char>, is_exclusion: Bool }
+
+pub spec fn folded(path: [Char], ignore_case: Bool) -> List<Char> {
+  claim result.size == path.size
+  claim every at, char in path { result[at] == fold(char, ignore_case) }
+
+  path.map(char => fold(char, ignore_case))
+}
+
+spec fn fold(char: Char, ignore_case: Bool) -> Char {
+  if ignore_case { char.lower_ascii() } else { char }
+}
+
+// How an entry can be related to a path. The first three are a folder's marks.
+pub spec type Relation = own | exclusion | inclusion | excludes_a_folder | applies | bears_on_folder
+
+pub spec fn has(plain: Plain, relation: Relation, path: [Char]) -> Bool {
+  match relation {
+    :own => plain.key + ['/'] == path
+    :exclusion => plain.is_exclusion and (plain.key + ['/'] == path or plain.key == path)
+    :inclusion => not plain.is_exclusion and not path.is_empty() and path.is_prefix_of(plain.key)
+    :excludes_a_folder => excludes_a_folder(plain, path)
+    :applies => plain.key == path or excludes_a_folder(plain, path)
+    :bears_on_folder =>
+      (not plain.is_exclusion and path.is_prefix_of(plain.key)) or excludes_a_folder(plain, path)
+  }
+}
+
+spec fn excludes_a_folder(plain: Plain, path: [Char]) -> Bool {
+  any slash in 0..path.size { excludes_at(plain, path, slash) }
+}
+
+spec fn excludes_at(plain: Plain, path: [Char], slash: Int) -> Bool {
+  plain.is_exclusion
+    and ends_folder(path, slash)
+    and (plain.key == path[..slash] or plain.key == path[..slash + 1])
+}
+
+// This is the number of the last entry that has the relation to the path, or -1 if none has.
+pub spec fn is_last(added: [Plain], relation: Relation, path: [Char], number: Int) -> Bool {
+  (every plain in added {
+    if has(plain, relation, path) { plain.number <= number }
+  })
+    and (number == -1
+      or any plain in added { plain.number == number and has(plain, relation, path) })
+}
+
+spec fn are_marks(marks: Marks, folder: [Char], added: [Plain]) -> Bool {
+  is_last(added, :own, folder, marks.own)
+    and is_last(added, :exclusion, folder, marks.exclusion)
+    and is_last(added, :inclusion, folder, marks.inclusion)
+}
+
+// The same, once the folders in the first `count` characters of a new entry have been marked.
+spec fn are_marks_so_far(
+  marks: Marks,
+  folder: [Char],
+  added: [Plain],
+  new: Plain,
+  count: Int,
+) -> Bool {
+  is_last(added, :own, folder, marks.own)
+    and is_last(added, :exclusion, folder, marks.exclusion)
+    and if has(new, :inclusion, folder) and folder.size <= count {
+      marks.inclusion == new.number
+    } else {
+      is_last(added, :inclusion, folder, marks.inclusion)
+    }
+}
+
+spec fn are_in_tree(added: [Plain], paths: [List<Char>]) -> Bool {
+  every plain in added { paths.has(plain.key + ['/']) }
+}
+
+// The folder is the deepest in the key's first `count` characters, and its path ends at `start`.
+spec fn is_at(paths: [List<Char>], folder: Int, key: [Char], start: Int, count: Int) -> Bool {
+  0 <= folder < paths.size
+    and 0 <= start <= count <= key.size
+    and paths[folder] == key[..start]
+    and every at in start..count { key[at] != '/' }
+}
+
+// The segments are what a plain entry with this key becomes.
+pub spec fn spells(segments: [Segment], key: [Char], ignore_case: Bool) -> Bool {
+  segments.size == key.size and every at, segment in segments {
+    segment is :literal(_) | :class(_)
+      and fold(key[at], ignore_case) == key[at]
+      and every char: Char {
+        stands_for(segment, char, ignore_case: false) == (fold(char, ignore_case) == key[at])
+      }
+  }
+}
+
+pub proof fn literals_spell(segments: [Segment], path: [Char], ignore_case: Bool) {
+  require segments.size == path.size,
+    every at, char in path { reads_as(segments[at], :literal(char), ignore_case) }
+
+  claim spells(segments, folded(path, ignore_case), ignore_case)
+}
+
+pub proof fn matches_its_key(segments: [Segment], key: [Char], path: [Char], ignore_case: Bool) {
+  require spells(segments, key, ignore_case)
+
+  claim is_match(segments, path) == (folded(path, ignore_case) == key)
+
+  fits_its_key(segments, key, path, ignore_case, 0)
+}
+
+proof fn fits_its_key(segments: [Segment], key: [Char], path: [Char], ignore_case: Bool, at: Int) {
+  require spells(segments, key, ignore_case), 0 <= at <= key.size, at <= path.size
+  decreases key.size - at
+
+  claim fits(segments, at, false, path, at)
+    == (key.size == path.size
+      and every later in at..key.size { fold(path[later], ignore_case) == key[later] })
+
+  if at < key.size and at < path.size { fits_its_key(segments, key, path, ignore_case, at + 1) }
+}
+
+pub proof fn matches_its_folder(
+  segments: [Segment],
+  plain: Plain,
+  path: [Char],
+  ignore_case: Bool,
+) {
+  require spells(segments, plain.key, ignore_case)
+
+  claim has(plain, :excludes_a_folder, folded(path, ignore_case))
+    == (plain.is_exclusion and is_folder_match(segments, path))
+
+  key = folded(path, ignore_case)
+  prove every size in 0..=path.size {
+    is_match(segments, path[..size]) == (plain.key == key[..size])
+  } by {
+    matches_its_key(segments, plain.key, path[..size], ignore_case)
+    prove folded(path[..size], ignore_case) == key[..size]
+  }
+
+  prove every slash in 0..path.size { ends_folder(key, slash) == ends_folder(path, slash) }
+}
+
+pub proof fn matches_below_its_folders(
+  segments: [Segment],
+  key: [Char],
+  prefix: [Char],
+  ignore_case: Bool,
+) {
+  require spells(segments, key, ignore_case), key.size <= max_size
+
+  spec is_above = folded(prefix, ignore_case).is_prefix_of(key)
+  claim has_match_after(segments, prefix) == is_above
+  claim matcher.is_straight(segments)
+    and matcher.begins_as(segments, prefix, prefix.size) == is_above
+
+  if is_above {
+    matches_its_key(segments, key, prefix + key[prefix.size..], ignore_case)
+  }
+
+  prove every path: List<Char> {
+    if prefix.is_prefix_of(path) and is_match(segments, path) { is_above }
+  } by {
+    matches_its_key(segments, key, path, ignore_case)
+  }
+}
