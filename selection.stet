@@ -154,7 +154,6 @@ pub fn Selection.can_skip(self, folder: Str) -> Bool {
   }
 
   prefix = prefix_below(folder) else return false
-  prove prefix == below
   proof if folder.ends_with("/") { text_lemmas.last_char_is_slash(folder) }
   last = @last_to_bear_on(prefix) else return true
 
@@ -249,9 +248,6 @@ pub fn Selection.bases(self) -> List<Text> fails TooManyBases {
     }
   } by {
     selected_has_a_base(@entries, path.char_list())
-    prove every base in pool {
-      path.starts_with(base) == base.char_list().is_prefix_of(path.char_list())
-    }
   }
 
   spec pooled = pool

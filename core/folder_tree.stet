@@ -58,7 +58,6 @@ pub fn FolderTree.find(self, parent: Size, name: [Char]) -> Size? {
     every path in @paths { not child.is_prefix_of(path) }
   }
 
-  proof next_step(self, parent, name)
   @numbers.get((parent, copy name))
 }
 
@@ -80,16 +79,12 @@ pub fn FolderTree.add(edit self, parent: Size, name: [Char]) -> Size {
   number
 }
 
+// So a folder that's new has nothing below it yet.
 proof fn next_step(tree: FolderTree, parent: Size, name: [Char]) {
   require parent < tree.paths.size, every char in name { char != '/' }
 
   spec child = child_of(tree.paths[parent], name)
   claim every path in tree.paths {
     if child.is_prefix_of(path) { tree.numbers.has((parent, name)) }
-  } by {
-    if child.is_prefix_of(path) {
-      prove is_next_name(tree.paths[parent], path, child.size - 1)
-      prove path[tree.paths[parent].size..child.size - 1] == name
-    }
   }
 }

@@ -31,6 +31,8 @@ pub fn matches_a_folder(segments: [Segment], path: [Char]) -> Bool {
   for position, char in path {
     // The states depend only on what's been read, so they're those of a match of just that much.
     invariant follows(segments, current.members, path[..position])
+
+    // No folder has matched so far.
     invariant every at in 0..position { not is_folder_match_at(segments, path, at) }
 
     is_folder = char == separator and not ends_with_unlisted_name(path[..position])
@@ -203,6 +205,7 @@ fn states_after(segments: [Segment], text: [Char]) -> StateSet {
       are_all_at(current.members, position) and begins_as(segments, text, position)
     }
 
+    // Whatever comes after the text, these states fit it just if the whole path matches.
     invariant is_closed(segments, current.members, starts_name(text, position))
     invariant every path: List<Char> {
       if text.is_prefix_of(path) {

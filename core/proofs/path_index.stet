@@ -137,10 +137,7 @@ pub proof fn matches_its_folder(
     is_match(segments, path[..size]) == (plain.key == key[..size])
   } by {
     matches_its_key(segments, plain.key, path[..size], ignore_case)
-    prove folded(path[..size], ignore_case) == key[..size]
   }
-
-  prove every slash in 0..path.size { ends_folder(key, slash) == ends_folder(path, slash) }
 }
 
 pub proof fn matches_below_its_folders(
@@ -158,11 +155,5 @@ pub proof fn matches_below_its_folders(
 
   if is_above {
     matches_its_key(segments, key, prefix + key[prefix.size..], ignore_case)
-  }
-
-  prove every path: List<Char> {
-    if prefix.is_prefix_of(path) and is_match(segments, path) { is_above }
-  } by {
-    matches_its_key(segments, key, path, ignore_case)
   }
 }

@@ -89,9 +89,6 @@ proof fn plain_entries_bear_on(selection: Selection, prefix: [Char]) {
   claim every plain in index.added {
     matcher.rules_out(selection.entries[plain.number].pattern.segments, prefix)
       != meaning.has_match_after(selection.entries[plain.number].pattern.segments, prefix)
-  } by {
-    segments = selection.entries[plain.number].pattern.segments
-    path_index.matches_below_its_folders(segments, plain.key, prefix, index.ignore_case)
   }
 }
 
