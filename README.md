@@ -88,6 +88,7 @@ are selected. Spell each path with its base in front. A pattern is walked in the
 2. Drop each base that the selection which ignores case `can_skip`.
 3. Refuse a base that leads out of your root as it's written, even if the disk doesn't have it.
 4. Look the base up on the disk a name at a time, following links, and keep every spelling of each name.
+   Fail if a folder on the way can't be listed, since it may hold another spelling.
    **In an absolute pattern, the part that names the root itself has to be spelled exactly.** So in
    `/data/p`, `/data/p/SRC/*` finds `/data/p/src/a.c`, but `/data/P/src/*` is refused.
 5. Walk from each spelling, unless you have to refuse it. Two walks can overlap, so keep each path once.
@@ -310,7 +311,8 @@ For a pattern:
 
 For a selection:
 - **The last entry that applies decides,** and a path is selected just if that's an inclusion. This
-  goes from the entries' text to the answer, as core/selecting.stet defines it.
+  goes from the entries' text to the answer, as core/selecting.stet defines it, and covers the quick
+  way that plain paths are looked up.
 - **`parse_selection` fails just if an entry is faulty,** and reports the first, with its mistake and
   its position as written.
 - **Adding an exclusion never selects more, and adding an inclusion never selects less,** wherever in

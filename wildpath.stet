@@ -45,7 +45,8 @@ pub type Pattern { segments: List<Segment> }
 
 // Fails at the first mistake that it finds in the pattern. With `ignore_case`, each of the letters
 // A to Z counts as the same as its partner in a to z. No other character has a partner. The bases
-// then stop before the first letter, since a path may spell it either way.
+// then stop before the first letter, since a path may spell it either way. A walk from those can
+// miss files, so README.md shows how to start from the bases as they're written.
 pub fn parse(text: Str, ignore_case: Bool = false) -> Pattern fails ParseError {
   claim terminates
   claim if succeeds { result.segments.size <= 2 * text.size }

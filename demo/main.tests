@@ -286,6 +286,19 @@ test "ignoring case, the demo searches a base that's only excluded when case mat
   })
 }
 
+test "ignoring case, the demo fails if it can't list a folder that may hold another spelling"
+    with scenarios {
+  with_files(["closed/src/a.c", "closed/1/b.c"], () => {
+    file_details.chmod("project/closed", 0o100)
+    expect run_command("project closed/src/*") == CommandResult { stdout: "closed/src/a.c\n" }
+
+    failed = run_command("--ignore-case project closed/src/*")
+    expect failed.exit_code == 1 and failed.stdout == ""
+    expect run_command("--ignore-case project closed/1/*")
+      == CommandResult { stdout: "closed/1/b.c\n" }
+  })
+}
+
 test "ignoring case, an absolute pattern has to spell just the folder's own path exactly"
     with scenarios {
   refusal = CommandResult { exit_code: 1, stderr: "error: it isn't inside the folder\n" }
