@@ -124,6 +124,11 @@ test mistake {
   "src/ab]/*.[ch]"  => none
 }
 
+test "a forgotten bracket can swallow an alternative" {
+  pattern = parse(`{*.[ch,*.[ab]}`)
+  expect pattern.matches("x.c") and pattern.matches("x.,") and not pattern.matches("x.o")
+}
+
 test "a mistake prints its problem and its position" {
   message = {
     _ = parse("*.[z-a]")

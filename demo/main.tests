@@ -520,6 +520,79 @@ test "whatever the names, each line is the path of one selected file, or nothing
   })
 }
 
+// In /data/p, `b.c` leads to a file, `back` leaves the folder and returns, and `dead` leads
+// nowhere.
+fn with_odd_links(scene: fn()) {
+  paths: List<Text> =
+    ["top.md", "src/a.c", ".git/config", "build/x.o"].map(name => "/data/p/{name}")
+  scenarios.run(main, autostart: false, files: paths.map(path => (path[..], ""[..])), () => {
+    file_details.make_symlink("src/a.c", "/data/p/b.c")
+    file_details.make_symlink("../p/src", "/data/p/back")
+    file_details.make_symlink("gone", "/data/p/dead")
+    scene()
+  })
+}
+
+// Runs the demo with and without --ignore-case, which has to make no difference.
+fn run_both_ways(words: Str) -> CommandResult {
+  run = run_command(words)
+  expect run_command("--ignore-case {words}") == run
+  run
+}
+
+test "a link to a file is never listed, and a link to nothing is passed over" with scenarios {
+  with_odd_links(() => {
+    for pattern in ["b.c", "*.c", "dead/*"] {
+      expect run_both_ways("/data/p {pattern}") == CommandResult {}
+    }
+  })
+}
+
+test "an exclusion has to be spelled as the paths are" with scenarios {
+  everything = CommandResult { stdout: ".git/config\nbuild/x.o\nsrc/a.c\ntop.md\n" }
+  with_odd_links(() => {
+    expect run_both_ways("/data/p ./** !.git")
+      == CommandResult { stdout: "./.git/config\n./build/x.o\n./src/a.c\n./top.md\n" }
+    expect run_both_ways("/data/p ** !./src") == everything
+    expect run_both_ways("/data/p ** !/src") == everything
+  })
+}
+
+test "a stray comma in an exclusion excludes every folder" with scenarios {
+  with_odd_links(() => {
+    expect run_both_ways(`/data/p ** !**/{build,dist,}`) == CommandResult { stdout: "top.md\n" }
+  })
+}
+
+test "a link whose target leaves the folder is refused, even if it comes back" with scenarios {
+  with_odd_links(() => {
+    for entries in ["back/*", "src/* back/*"] {
+      refusal = run_both_ways("/data/p {entries}")
+      expect refusal.exit_code == 1
+        and refusal.stdout == ""
+        and refusal.stderr.starts_with("error: ")
+    }
+  })
+}
+
+test "plain paths can be in 1,000 folders, and the demo warns of one more" with scenarios {
+  entries = "src/a.c " + List.filled_by(999, n => "d{n + 1}/f").join(" ")
+  stderr = "demo: files may be missed, since the pattern has more than 1000 different bases\n"
+  with_odd_links(() => {
+    expect run_both_ways("/data/p {entries}") == CommandResult { stdout: "src/a.c\n" }
+    expect run_both_ways("/data/p {entries} d1000/f")
+      == CommandResult { stdout: "src/a.c\n", stderr }
+  })
+}
+
+test "with an absolute inclusion, an exclusion applies to the folders above the root"
+    with scenarios {
+  scenarios.run(main, autostart: false, files: [("/data/.config/q/f", "")], () => {
+    expect run_both_ways("/data/.config/q ** !**/.*") == CommandResult { stdout: "f\n" }
+    expect run_both_ways("/data/.config/q /data/.config/q/** !**/.*") == CommandResult {}
+  })
+}
+
 const readme: [u8] = embed "../README.md"
 const source: [u8] = embed "main.stet"
 

@@ -203,6 +203,16 @@ test "if case is ignored, an excluded folder is skipped however it's spelled" {
   expect not skips(no_clutter[..3], "web/Node_Modules")
 }
 
+test "if case is ignored, a plain inclusion brings back a file from a plainly excluded folder" {
+  entries: List<Text> = ["**", "!Docs/", `docs/Keep\[1\].md`]
+  expect decide(entries, "DOCS/keep[1].MD", ignore_case: true) == (true, 2)
+  expect decide(entries, "docs", ignore_case: true) == (true, 0)
+  expect decide(entries, "docs/a.md", ignore_case: true) == (false, 1)
+
+  selection = parse_selection(entries, ignore_case: true)
+  expect selection.can_skip("docs/old") and not selection.can_skip("DOCS")
+}
+
 test "if case is ignored, a list's bases stop before any letter" {
   selection = parse_selection(["../2027/a/*", "../2028/B/*", "!../2028"], ignore_case: true)
   expect selection.bases() == ["../2027/"] and selection.base() == "../"
