@@ -137,21 +137,13 @@ pub fn Selection.can_skip(self, folder: Str) -> Bool {
     }
   }
 
-  spec below = folder.char_list() + if folder.ends_with("/") { [] } else { ['/'] }
-  spec is_top = folder is "" | "." | "./"
-  claim if result {
-    not is_top and every number, entry in @entries {
-      if entry.pattern.can_skip(folder) returns skips {
-        entry.is_exclusion or skips or is_overruled(@entries, number, below)
-      }
-    }
-  } else {
-    is_top or any number, entry in @entries {
-      not entry.is_exclusion
-        and not is_overruled(@entries, number, below)
-        and if entry.pattern.can_skip(folder) returns skips { not skips }
-    }
-  }
+  // `Pattern.can_skip` goes by `has_match_after` too, so this is "would skip the folder alone".
+  claim result
+    == (not is_top(folder) and every number, entry in @entries {
+      entry.is_exclusion
+        or not meaning.has_match_after(entry.pattern.segments, with_slash(folder))
+        or is_overruled(@entries, number, with_slash(folder))
+    })
 
   prefix = prefix_below(folder) else return false
   proof if folder.ends_with("/") { text_lemmas.last_char_is_slash(folder) }
@@ -166,32 +158,17 @@ pub fn Selection.can_skip(self, folder: Str) -> Bool {
 fn Selection.last_to_bear_on(self, prefix: [Char]) -> Int? {
   proved require prefix.last() == '/'
   claim if result is some(number) {
-    0 <= number < @entries.size
-      and if @entries[number].is_exclusion {
-        bears_on(@entries[number], prefix)
-      } else {
-        not matcher.rules_out(@entries[number].pattern.segments, prefix)
-      }
-  }
-
-  spec last = result else -1
-  claim every later, entry in @entries {
-    if later > last { not bears_on(entry, prefix) }
+    0 <= number < @entries.size and bears_on(@entries[number], prefix)
   }
 
   claim every later, entry in @entries {
-    if matcher.rules_out(entry.pattern.segments, prefix) returns skips {
-      later <= last or entry.is_exclusion or skips
-    }
+    if later > (result else -1) { not bears_on(entry, prefix) }
   }
 
   proof plain_entries_bear_on(self, prefix)
   last_plain = @plain.last_for_folder(prefix)
   for at, number in reverse @others {
     invariant every done in @others[at..] { not bears_on(@entries[done], prefix) }
-    invariant every done in @others[at..] {
-      @entries[done].is_exclusion or matcher.rules_out(@entries[done].pattern.segments, prefix)
-    }
 
     if number < last_plain { break }
     if @entries[number].bears_on_folder(prefix) { return number }

@@ -86,13 +86,9 @@ pub fn Pattern.can_skip(self, folder: Str) -> Bool {
     if result and is_below(path, folder) { not @matches(path) }
   }
 
-  // Any other folder has a match below it, unless it's the top.
-  spec below = folder.char_list() + if folder.ends_with("/") { [] } else { ['/'] }
-  claim if not result
-      and folder is not ("" | "." | "./")
-      and below.size + @segments.size <= grammar.max_size {
-    meaning.has_match_after(@segments, below)
-  }
+  // A folder is skipped just if no path below it matches, unless it's the top.
+  claim result
+    == (not is_top(folder) and not meaning.has_match_after(@segments, with_slash(folder)))
 
   prefix = prefix_below(folder) else return false
   matcher.rules_out(@segments, prefix)
@@ -202,4 +198,10 @@ pub fn escape(name: Str) -> Text {
 // Whether a path is spelled as the folder, a slash, and anything else.
 pub spec fn is_below(path: Str, folder: Str) -> Bool {
   path.bytes.starts_with(if folder.ends_with("/") { folder.bytes } else { folder.bytes + ['/'] })
+}
+
+spec fn is_top(folder: Str) -> Bool { folder is "" | "." | "./" }
+
+spec fn with_slash(folder: Str) -> List<Char> {
+  folder.char_list() + if folder.ends_with("/") { [] } else { ['/'] }
 }

@@ -1,7 +1,6 @@
 // Finds the segments from which no path can be matched, because every way on from them leads to a
 // class such as [\/], which no character can match.
-import ./grammar { max_size }
-import ./meaning { can_finish, fits }
+import ./meaning { AnyPath, can_finish, fits }
 import ./segments { Class, Range, Segment, leads_forward, separator }
 
 // Says whether each segment is a dead end. One more item stands for the pattern's end, which isn't.
@@ -122,13 +121,13 @@ pub proof fn dead_ends_never_fit(
 
 pub proof fn others_can_finish(segments: [Segment], is_dead: [Bool], at: Int, prefix: [Char]) {
   require marks_dead_ends(segments, is_dead), 0 <= at <= segments.size, not is_dead[at]
-  require prefix.size + segments.size - at <= max_size
   decreases segments.size - at
 
   claim can_finish(segments, at, prefix)
 
-  if at == segments.size { return }
-  if segments[at] is :fork(target) | :jump(target) and not is_dead[target] {
+  if at == segments.size {
+    the_end_finishes(segments, AnyPath { chars: prefix })
+  } else if segments[at] is :fork(target) | :jump(target) and not is_dead[target] {
     others_can_finish(segments, is_dead, target, prefix)
   } else if segments[at] is :literal(char) {
     others_can_finish(segments, is_dead, at + 1, prefix + [char])
@@ -143,4 +142,8 @@ pub proof fn others_can_finish(segments: [Segment], is_dead: [Bool], at: Int, pr
   } else {
     others_can_finish(segments, is_dead, at + 1, prefix)
   }
+}
+
+proof fn the_end_finishes(segments: [Segment], path: AnyPath) {
+  claim can_finish(segments, segments.size, path.chars)
 }

@@ -3,10 +3,9 @@
 part proofs/matcher
 
 import ./dead_ends
-import ./expansion { stands_for }
 import ./grammar { max_size }
 import ./meaning {
-  fits, has_match_after, is_folder_match, is_folder_match_at, is_match, starts_name,
+  AnyPath, fits, has_match_after, is_folder_match, is_folder_match_at, is_match, starts_name,
 }
 import ./segments { Segment, leads_forward, separator, starts_with_literals }
 import ./states { State, StateSet }
@@ -57,15 +56,7 @@ fn ends_with_unlisted_name(path: [Char]) -> Bool {
 // Returns whether no path that begins with `prefix` can match.
 pub fn rules_out(segments: [Segment], prefix: [Char]) -> Bool {
   proved require leads_forward(segments)
-  claim every path: List<Char> {
-    if result and prefix.is_prefix_of(path) { not is_match(segments, path) }
-  }
-
-  claim if not result and prefix.size + segments.size <= max_size {
-    has_match_after(segments, prefix)
-  }
-
-  claim if not result and is_straight(segments) { begins_as(segments, prefix, prefix.size) }
+  claim result == not has_match_after(segments, prefix)
 
   states = states_after(segments, prefix)
   if states.members.is_empty() { return true }
@@ -73,14 +64,14 @@ pub fn rules_out(segments: [Segment], prefix: [Char]) -> Bool {
   // A state that skips a separator has already led to a plain one, if there's a separator to skip.
   is_dead = dead_ends.find(segments)
   way_on = states.members.first_where(state => not state.skips_separator and not is_dead[state.at])
-  proof if way_on is some(state) and prefix.size + segments.size <= max_size {
+  proof if way_on is some(state) {
     dead_ends.others_can_finish(segments, is_dead, state.at, prefix)
   }
 
-  prove every path: List<Char> {
-    if prefix.is_prefix_of(path) and is_match(segments, path) { way_on is not none }
+  prove every path: AnyPath {
+    if prefix.is_prefix_of(path.chars) and is_match(segments, path.chars) { way_on is not none }
   } by {
-    match_has_way_on(segments, is_dead, states.members, path, prefix.size)
+    match_has_way_on(segments, is_dead, states.members, path.chars, prefix.size)
   }
 
   way_on is none
@@ -95,8 +86,8 @@ const max_passes = 64
 // place where alternatives differ, or the limit of `max_passes`.
 pub fn fixed_prefix(segments: [Segment]) -> List<Char> {
   proved require leads_forward(segments)
-  claim every path: List<Char> {
-    if is_match(segments, path) { result.is_prefix_of(path) }
+  claim every path: AnyPath {
+    if is_match(segments, path.chars) { result.is_prefix_of(path.chars) }
   }
 
   // It has all the ordinary characters that the pattern begins with.
@@ -116,9 +107,10 @@ pub fn fixed_prefix(segments: [Segment]) -> List<Char> {
     }
 
     invariant is_closed(segments, current.members, starts_name(prefix, prefix.size))
-    invariant every path: List<Char> {
-      if is_match(segments, path) {
-        prefix.is_prefix_of(path) and any_fits(segments, current.members, path, prefix.size)
+    invariant every path: AnyPath {
+      if is_match(segments, path.chars) {
+        prefix.is_prefix_of(path.chars)
+          and any_fits(segments, current.members, path.chars, prefix.size)
       }
     }
 
@@ -126,10 +118,12 @@ pub fn fixed_prefix(segments: [Segment]) -> List<Char> {
     visits_left -= current.members.size
 
     char = required_char(segments, current.members) else break
-    prove every path: List<Char> {
-      if is_match(segments, path) { prefix.size < path.size and path[prefix.size] == char }
+    prove every path: AnyPath {
+      if is_match(segments, path.chars) {
+        prefix.size < path.chars.size and path.chars[prefix.size] == char
+      }
     } by {
-      closed_set_fits_directly(segments, current.members, path, prefix.size)
+      closed_set_fits_directly(segments, current.members, path.chars, prefix.size)
     }
 
     prefix.push(char)
@@ -173,9 +167,8 @@ fn first_states(segments: [Segment]) -> StateSet {
   proved require leads_forward(segments)
   claim belongs(segments, result) and is_closed(segments, result.members, true)
   claim if starts_with_literals(segments, 1) { is_only_at(result.members, 0) }
-  claim if is_straight(segments) { are_all_at(result.members, 0) }
-  claim every path: List<Char> {
-    any_fits(segments, result.members, path, 0) == is_match(segments, path)
+  claim every path: AnyPath {
+    any_fits(segments, result.members, path.chars, 0) == is_match(segments, path.chars)
   }
 
   var states = StateSet.new(segments.size)
@@ -189,27 +182,19 @@ fn states_after(segments: [Segment], text: [Char]) -> StateSet {
   proved require leads_forward(segments)
   claim belongs(segments, result)
     and is_closed(segments, result.members, starts_name(text, text.size))
-  claim every path: List<Char> {
-    if text.is_prefix_of(path) {
-      any_fits(segments, result.members, path, text.size) == is_match(segments, path)
+  claim every path: AnyPath {
+    if text.is_prefix_of(path.chars) {
+      any_fits(segments, result.members, path.chars, text.size) == is_match(segments, path.chars)
     }
-  }
-
-  claim if is_straight(segments) and not result.members.is_empty() {
-    begins_as(segments, text, text.size)
   }
 
   var current = first_states(segments), next = StateSet.new(segments.size)
   for position, char in text {
-    invariant if is_straight(segments) {
-      are_all_at(current.members, position) and begins_as(segments, text, position)
-    }
-
     // Whatever comes after the text, these states fit it just if the whole path matches.
     invariant is_closed(segments, current.members, starts_name(text, position))
-    invariant every path: List<Char> {
-      if text.is_prefix_of(path) {
-        any_fits(segments, current.members, path, position) == is_match(segments, path)
+    invariant every path: AnyPath {
+      if text.is_prefix_of(path.chars) {
+        any_fits(segments, current.members, path.chars, position) == is_match(segments, path.chars)
       }
     }
 
@@ -231,12 +216,6 @@ fn advance(segments: [Segment], current: StateSet, char: Char, edit next: StateS
         and segments[at] == :literal(char)
         and segments[at + 1] is :literal(_) {
       is_only_at(next.members, at + 1)
-    }
-  }
-
-  claim if is_straight(segments) {
-    every target in next.members {
-      any state in current.members { state_after(segments, state, char) == target }
     }
   }
 
@@ -274,11 +253,6 @@ fn add_free_moves(segments: [Segment], edit states: StateSet, at_name_start: Boo
     if is_only_at(old states.members, at) and segment is :literal(_) {
       is_only_at(states.members, at)
     }
-  }
-
-  claim if is_straight(segments)
-      and every state in old states.members { not state.skips_separator } {
-    states.members == old states.members
   }
 
   // This runs after each character, so it limits the states to follow, whatever the braces are.

@@ -56,15 +56,21 @@ pub spec fn is_folder_match_at(segments: [Segment], path: [Char], at: Int) -> Bo
   ends_folder(path, at) and (is_match(segments, path[..at]) or is_match(segments, path[..at + 1]))
 }
 
+// A path of any length. A quantifier over `List<Char>` only covers the lists that fit in memory, so
+// a claim that some path matches would need an exception for very long patterns.
+pub spec data AnyPath { chars: List<Char> }
+
 // Whether some path that begins with `prefix` matches.
 pub spec fn has_match_after(segments: [Segment], prefix: [Char]) -> Bool {
-  any path: List<Char> { prefix.is_prefix_of(path) and is_match(segments, path) }
+  any path: AnyPath {
+    prefix.is_prefix_of(path.chars) and is_match(segments, path.chars)
+  }
 }
 
 // Whether the segments from `at` on match some way to go on from `prefix`.
 pub spec fn can_finish(segments: [Segment], at: Int, prefix: [Char]) -> Bool {
-  any path: List<Char> {
-    prefix.is_prefix_of(path) and fits(segments, at, false, path, prefix.size)
+  any path: AnyPath {
+    prefix.is_prefix_of(path.chars) and fits(segments, at, false, path.chars, prefix.size)
   }
 }
 

@@ -4,9 +4,7 @@ part proofs/path_index
 
 import ./expansion { stands_for }
 import ./folder_tree { FolderTree, child_of, top }
-import ./grammar { max_size }
 import ./layout { reads_as }
-import ./matcher
 import ./meaning { ends_folder, fits, has_match_after, is_folder_match, is_match }
 import ./segments { Segment, separator }
 

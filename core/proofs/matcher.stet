@@ -92,10 +92,11 @@ spec fn same_matches(
   second: [State],
   at_name_start: Bool,
 ) -> Bool {
-  every path: List<Char> {
-    every position in 0..=path.size {
-      if starts_name(path, position) == at_name_start {
-        any_fits(segments, first, path, position) == any_fits(segments, second, path, position)
+  every path: AnyPath {
+    every position in 0..=path.chars.size {
+      if starts_name(path.chars, position) == at_name_start {
+        any_fits(segments, first, path.chars, position)
+          == any_fits(segments, second, path.chars, position)
       }
     }
   }
@@ -103,10 +104,12 @@ spec fn same_matches(
 
 // Where `char` comes next in a path, `after` matches what follows it just if `before` matches.
 spec fn is_one_char_on(segments: [Segment], before: [State], char: Char, after: [State]) -> Bool {
-  every path: List<Char> {
-    every position in 0..path.size {
-      if path[position] == char and is_closed(segments, before, starts_name(path, position)) {
-        any_fits(segments, after, path, position + 1) == any_fits(segments, before, path, position)
+  every path: AnyPath {
+    every position in 0..path.chars.size {
+      if path.chars[position] == char
+          and is_closed(segments, before, starts_name(path.chars, position)) {
+        any_fits(segments, after, path.chars, position + 1)
+          == any_fits(segments, before, path.chars, position)
       }
     }
   }
@@ -124,22 +127,24 @@ proof fn reading_keeps_matches(segments: [Segment], before: [State], char: Char,
 
   claim is_one_char_on(segments, before, char, after)
 
-  prove every path: List<Char> {
-    every position in 0..path.size {
-      if path[position] == char and is_closed(segments, before, starts_name(path, position)) {
-        any_fits(segments, after, path, position + 1) == any_fits(segments, before, path, position)
+  prove every path: AnyPath {
+    every position in 0..path.chars.size {
+      if path.chars[position] == char
+          and is_closed(segments, before, starts_name(path.chars, position)) {
+        any_fits(segments, after, path.chars, position + 1)
+          == any_fits(segments, before, path.chars, position)
       }
     }
   } by {
-    closed_set_fits_directly(segments, before, path, position)
+    closed_set_fits_directly(segments, before, path.chars, position)
   }
 }
 
 // These are the states that a match may be in once it has read `text`.
 spec fn follows(segments: [Segment], states: [State], text: [Char]) -> Bool {
-  is_closed(segments, states, starts_name(text, text.size)) and every path: List<Char> {
-    if text.is_prefix_of(path) {
-      any_fits(segments, states, path, text.size) == is_match(segments, path)
+  is_closed(segments, states, starts_name(text, text.size)) and every path: AnyPath {
+    if text.is_prefix_of(path.chars) {
+      any_fits(segments, states, path.chars, text.size) == is_match(segments, path.chars)
     }
   }
 }
@@ -197,20 +202,4 @@ proof fn match_has_way_on(
 // There's no choice but to match the segment at `at` next.
 spec fn is_only_at(states: [State], at: Int) -> Bool {
   states.size == 1 and states[0].at == at and not states[0].skips_separator
-}
-
-// Each segment reads exactly one character, so a match has no choices to make.
-pub spec fn is_straight(segments: [Segment]) -> Bool {
-  every segment in segments { segment is :literal(_) | :class(_) }
-}
-
-// Each of the text's first `count` characters is read by the segment with the same index.
-pub spec fn begins_as(segments: [Segment], text: [Char], count: Int) -> Bool {
-  count <= segments.size
-    and count <= text.size
-    and every at in 0..count { stands_for(segments[at], text[at], ignore_case: false) }
-}
-
-spec fn are_all_at(states: [State], at: Int) -> Bool {
-  every state in states { state.at == at and not state.skips_separator }
 }

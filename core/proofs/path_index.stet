@@ -146,12 +146,10 @@ pub proof fn matches_below_its_folders(
   prefix: [Char],
   ignore_case: Bool,
 ) {
-  require spells(segments, key, ignore_case), key.size <= max_size
+  require spells(segments, key, ignore_case)
 
   spec is_above = folded(prefix, ignore_case).is_prefix_of(key)
   claim has_match_after(segments, prefix) == is_above
-  claim matcher.is_straight(segments)
-    and matcher.begins_as(segments, prefix, prefix.size) == is_above
 
   if is_above {
     matches_its_key(segments, key, prefix + key[prefix.size..], ignore_case)

@@ -73,8 +73,6 @@ proof fn plain_entries_apply(selection: Selection, path: [Char]) {
 }
 
 proof fn plain_entries_bear_on(selection: Selection, prefix: [Char]) {
-  require prefix.size <= grammar.max_size
-
   spec index = selection.plain
   claim every plain in index.added {
     bears_on(selection.entries[plain.number], prefix)
@@ -83,12 +81,6 @@ proof fn plain_entries_bear_on(selection: Selection, prefix: [Char]) {
     segments = selection.entries[plain.number].pattern.segments
     path_index.matches_below_its_folders(segments, plain.key, prefix, index.ignore_case)
     path_index.matches_its_folder(segments, plain, prefix, index.ignore_case)
-  }
-
-  // The matcher isn't asked about these entries, but it would agree.
-  claim every plain in index.added {
-    matcher.rules_out(selection.entries[plain.number].pattern.segments, prefix)
-      != meaning.has_match_after(selection.entries[plain.number].pattern.segments, prefix)
   }
 }
 
