@@ -188,6 +188,8 @@ pub fn Selection.bases(self) -> List<Text> fails TooManyBases {
     if succeeds and @selects(path) {
       any start in result { path.starts_with(start) }
     }
+  } by {
+    selected_has_a_base(@entries, path.char_list())
   }
 
   // Each is an alternative's own base. Exactly one walk reaches an alternative's base, unless it
@@ -209,39 +211,10 @@ pub fn Selection.bases(self) -> List<Text> fails TooManyBases {
   }
 
   pool = pool_bases(@entries)
-  prove every base: Text {
-    if own.has(base.char_list()) { pool.has(base) }
-  } by {
-    prove every text in pool {
-      if text.char_list() == base.char_list() { text == base }
-    } by {
-      text_lemmas.same_chars(text, base)
-    }
-  }
-
-  prove every path: Text {
-    if @selects(path) {
-      any base in pool { path.starts_with(base) }
-    }
-  } by {
-    selected_has_a_base(@entries, path.char_list())
-  }
-
-  spec pooled = pool
+  proof bases_as_texts(own, pool)
   starts = walks.choose_starts(pool)
-  prove every start in starts { start == "" or start.ends_with("/") } by {
-    prove meaning.is_folder(start.char_list())
-    if start != "" { text_lemmas.same_final_slash(start) }
-  }
-
   kept = @without_skipped(starts)
-  prove every base in pooled {
-    walks.is_reached_once(kept, base)
-      or any start in starts { walks.reaches(start, base) and not kept.has(start) }
-  } by {
-    walks.fewer_starts(starts, kept, base)
-  }
-
+  proof walks.fewer_starts(starts, kept)
   kept
 }
 
@@ -251,10 +224,7 @@ fn Selection.without_skipped(self, folders: [Text]) -> List<Text> {
   claim every folder in result { folders.has(folder) and not @can_skip(folder) }
   claim every folder in folders { result.has(folder) or @can_skip(folder) }
 
-  prove every j in 0..folders.size {
-    every i in 0..j { folders[i] < folders[j] }
-  }
-
+  proof all_pairs_are_in_order(folders)
   folders.filter(folder => not @can_skip(folder))
 }
 
@@ -262,22 +232,12 @@ fn Selection.without_skipped(self, folders: [Text]) -> List<Text> {
 fn pool_bases(entries: [Entry]) -> Set<Text> fails TooManyBases {
   spec own = included_bases(entries)
   claim fails == (meaning.without_repeats(own).size > max_bases)
-  claim if succeeds {
-    (every text in result { own.has(text.char_list()) }) and every base in own {
-      any text in result { text.char_list() == base }
-    }
-  }
+  claim if succeeds { holds_just(result, own) }
 
   var pool = Set<Text>()
   for number, entry in entries {
     invariant pool.size <= max_bases and every text in pool { own.has(text.char_list()) }
-    invariant every done in entries[..number] {
-      if not done.is_exclusion {
-        every base in meaning.bases_from(done.pattern.segments, 0) {
-          any text in pool { text.char_list() == base }
-        }
-      }
-    }
+    invariant has_bases_of(pool, entries[..number])
 
     if entry.is_exclusion { continue }
     proof pool_has_no_fewer(entries, entry)
@@ -300,13 +260,7 @@ pub fn Selection.base(self) -> Text {
 
   var shared: Text? = none
   for number, entry in @entries {
-    invariant every path: Text {
-      every done in @entries[..number] {
-        if not done.is_exclusion and applies(done, path.char_list()) {
-          shared is some(folder) and path.starts_with(folder)
-        }
-      }
-    }
+    invariant every done in 0..number { begins_what_it_includes(shared, @entries[done]) }
 
     if entry.is_exclusion { continue }
     own = entry.pattern.base()

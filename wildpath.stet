@@ -10,7 +10,7 @@
 
 pub module
 
-part selection, core/proofs/selection
+part selection, core/proofs/bases, core/proofs/selection
 
 // Patterns and paths come from outside, so none of them may crash the caller.
 must not panic
@@ -113,6 +113,8 @@ pub fn Pattern.bases(self) -> List<Text> fails TooManyBases {
     if succeeds and @matches(path) {
       any start in result { path.starts_with(start) }
     }
+  } by {
+    meaning.match_has_a_base(@segments, 0, path.char_list(), 0)
   }
 
   // Each is an alternative's own base, and each alternative's base is reached by exactly one walk.
@@ -130,27 +132,7 @@ pub fn Pattern.bases(self) -> List<Text> fails TooManyBases {
   }
 
   found = own_bases.find(@segments, max_bases)
-  prove every base: Text {
-    if own.has(base.char_list()) { found.has(base) }
-  } by {
-    prove every text in found {
-      if text.char_list() == base.char_list() { text == base }
-    } by {
-      text_lemmas.same_chars(text, base)
-    }
-  }
-
-  prove every path: Text {
-    if @matches(path) {
-      any base in found { path.starts_with(base) }
-    }
-  } by {
-    meaning.match_has_a_base(@segments, 0, path.char_list(), 0)
-    prove every base in found {
-      path.starts_with(base) == base.char_list().is_prefix_of(path.char_list())
-    }
-  }
-
+  proof bases_as_texts(own, found)
   walks.choose_starts(found)
 }
 

@@ -101,56 +101,3 @@ proof fn nothing_is_selected_below(entries: [Entry], prefix: [Char], path: [Char
 
   claim not is_selected(entries, path)
 }
-
-// The own base of each alternative of each inclusion, with repeats.
-spec fn included_bases(entries: [Entry]) -> List<List<Char>> {
-  opaque
-
-  claim every entry in entries {
-    if not entry.is_exclusion {
-      every base in meaning.bases_from(entry.pattern.segments, 0) { result.has(base) }
-    }
-  }
-
-  claim every base in result {
-    any entry in entries {
-      not entry.is_exclusion and meaning.bases_from(entry.pattern.segments, 0).has(base)
-    }
-  }
-
-  entries.flat_map(entry => if entry.is_exclusion {
-    []
-  } else {
-    meaning.bases_from(entry.pattern.segments, 0)
-  })
-}
-
-proof fn pool_has_no_fewer(entries: [Entry], entry: Entry) {
-  require not entry.is_exclusion,
-    every base in meaning.bases_from(entry.pattern.segments, 0) {
-      included_bases(entries).has(base)
-    }
-
-  claim meaning.count_bases(entry.pattern.segments)
-    <= meaning.without_repeats(included_bases(entries)).size
-
-  pigeonhole(
-    meaning.without_repeats(meaning.bases_from(entry.pattern.segments, 0)),
-    base => base,
-    meaning.without_repeats(included_bases(entries)),
-  )
-}
-
-proof fn selected_has_a_base(entries: [Entry], path: [Char]) {
-  require is_selected(entries, path)
-
-  claim any base in included_bases(entries) { base.is_prefix_of(path) }
-
-  prove every entry in entries {
-    if not entry.is_exclusion and applies(entry, path) {
-      any base in included_bases(entries) { base.is_prefix_of(path) }
-    }
-  } by {
-    meaning.match_has_a_base(entry.pattern.segments, 0, path, 0)
-  }
-}

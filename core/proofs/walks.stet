@@ -52,10 +52,14 @@ proof fn walks_are_apart(first: Str, second: Str, folder: [u8]) {
 }
 
 // Dropping some of the starts loses only the bases that those reach.
-pub proof fn fewer_starts(starts: [Text], kept: [Text], base: [u8]) {
-  require is_reached_once(starts, base), every start in kept { starts.has(start) }
+pub proof fn fewer_starts(starts: [Text], kept: [Text]) {
+  require every start in kept { starts.has(start) }
   require every at in 1..kept.size { kept[at - 1] < kept[at] }
 
-  claim is_reached_once(kept, base)
-    or any start in starts { reaches(start, base) and not kept.has(start) }
+  claim every base: Text {
+    if is_reached_once(starts, base) {
+      is_reached_once(kept, base)
+        or any start in starts { reaches(start, base) and not kept.has(start) }
+    }
+  }
 }
