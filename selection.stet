@@ -118,11 +118,11 @@ pub fn Selection.deciding_entry(self, path: Str) -> Int? {
   for at, number in reverse @others {
     invariant every done in @others[at..] { not applies(@entries[done], chars) }
 
-    if number < last_plain { break }
+    if last_plain is some(plain) and plain > number { break }
     if @entries[number].applies_to(chars) { return number }
   }
 
-  if last_plain >= 0 { last_plain } else { none }
+  last_plain
 }
 
 // Returns true if each inclusion would skip the folder alone, or has a later exclusion that matches
@@ -170,11 +170,11 @@ fn Selection.last_to_bear_on(self, prefix: [Char]) -> Int? {
   for at, number in reverse @others {
     invariant every done in @others[at..] { not bears_on(@entries[done], prefix) }
 
-    if number < last_plain { break }
+    if last_plain is some(plain) and plain > number { break }
     if @entries[number].bears_on_folder(prefix) { return number }
   }
 
-  if last_plain >= 0 { last_plain } else { none }
+  last_plain
 }
 
 // Returns every folder where a search should start. These are the bases that the inclusions would

@@ -8,15 +8,22 @@ import ./layout { reads_as }
 import ./meaning { ends_folder, fits, has_match_after, is_folder_match, is_match }
 import ./segments { Segment, separator }
 
-// An entry's number, or -1 for none, so that the later of two is their `max`.
-pub type Number = Int where it >= -1
-
-// The last entry of each kind, for one folder. An entry's whole path counts as a folder too.
+// The number of the last entry of each kind, for one folder. An entry's whole path counts as a
+// folder too.
 type Marks {
-  own: Number = -1,        // Its path is the folder's, less the final slash.
-  exclusion: Number = -1,  // It excludes the folder, with or without the final slash.
-  inclusion: Number = -1,  // It includes a path below the folder.
+  own: Size? = none,        // Its path is the folder's, less the final slash.
+  exclusion: Size? = none,  // It excludes the folder, with or without the final slash.
+  inclusion: Size? = none,  // It includes a path below the folder.
 }
+
+// What's found by following a path's folders down the tree.
+type Descent {
+  exclusion: Size?,  // The last entry that excludes one of those folders.
+  end: Place?,       // This is none if one of them isn't in the tree.
+}
+
+// A folder in the tree, and where the name after it starts in the path.
+type Place { folder: Size, name_start: Size }
 
 pub type PathIndex {
   pub readonly ignore_case: Bool,  // If this is set, the tree's names are in lower case.
@@ -66,7 +73,11 @@ pub fn PathIndex.add(edit self, number: Size, path: [Char], is_exclusion: Bool) 
   @marks[whole].own = number
   if is_exclusion {
     @marks[whole].exclusion = number
-    if start == key.size { @marks[folder].exclusion = number }
+
+    // With a final slash, as in `!build/`, the last name is empty, and it's `build` that's
+    // excluded.
+    has_final_slash = start == key.size
+    if has_final_slash { @marks[folder].exclusion = number }
   }
 
   @added = proof_only(@added + [plain])
@@ -81,61 +92,55 @@ fn add_folder(edit tree: FolderTree, edit marks: List<Marks>, parent: Size, name
 }
 
 // Returns the last entry that's this path, or that excludes one of its folders.
-pub fn PathIndex.last_to_apply(self, path: [Char]) -> Number {
+pub fn PathIndex.last_to_apply(self, path: [Char]) -> Size? {
   claim is_last(@added, :applies, folded(path, @ignore_case), result)
 
-  if @tree.is_empty() { return -1 }
+  if @tree.is_empty() { return none }
   key = key_of(path, @ignore_case)
-  (exclusion, end) = @descend(key)
-  (folder, start) = end else return exclusion
-  whole = @tree.find(folder, key[start..]) else return exclusion
-  max(exclusion, @marks[whole].own)
+  descent = @descend(key)
+  end = descent.end else return descent.exclusion
+  whole = @tree.find(end.folder, key[end.name_start..]) else return descent.exclusion
+  later_of(descent.exclusion, @marks[whole].own)
 }
 
 // Returns the last entry that includes a path below the folder, or that excludes it or a folder
 // above it. The folder has its final slash.
-pub fn PathIndex.last_for_folder(self, prefix: [Char]) -> Number {
+pub fn PathIndex.last_for_folder(self, prefix: [Char]) -> Size? {
   proved require prefix.last() == '/'
   claim is_last(@added, :bears_on_folder, folded(prefix, @ignore_case), result)
 
-  if @tree.is_empty() { return -1 }
-  (exclusion, end) = @descend(key_of(prefix, @ignore_case))
-  (folder, _) = end else return exclusion
-  max(exclusion, @marks[folder].inclusion)
+  if @tree.is_empty() { return none }
+  descent = @descend(key_of(prefix, @ignore_case))
+  end = descent.end else return descent.exclusion
+  later_of(descent.exclusion, @marks[end.folder].inclusion)
 }
 
-// Goes down through the key's folders, and returns the last entry that excludes one of them. If
-// they're all in the tree, it also returns the deepest, and where the name after that starts.
-fn PathIndex.descend(self, key: [Char]) -> (Number, (Size, Size)?) {
-  claim is_last(@added, :excludes_a_folder, key, result.0)
-  claim if result.1 is some((folder, start)) {
-    is_at(@tree.paths, folder, key, start, key.size)
+fn PathIndex.descend(self, key: [Char]) -> Descent {
+  claim is_last(@added, :excludes_a_folder, key, result.exclusion)
+  claim if result.end is some(end) {
+    is_at(@tree.paths, end.folder, key, end.name_start, key.size)
   } else {
     every plain in @added { not key.is_prefix_of(plain.key) }
   }
 
-  var folder = top, start: Size = 0, exclusion: Number = -1
+  var folder = top, start: Size = 0, exclusion: Size? = none
   for at, char in key {
     invariant is_at(@tree.paths, folder, key, start, at)
-    invariant every plain in @added {
-      every slash in 0..at {
-        if excludes_at(plain, key, slash) { plain.number <= exclusion }
-      }
-    }
-
-    invariant exclusion == -1 or any plain in @added {
-      plain.number == exclusion and has(plain, :excludes_a_folder, key)
-    }
+    invariant is_last_exclusion_so_far(@added, key, at, exclusion)
 
     if char != separator { continue }
     name = key[start..at]
-    folder = @tree.find(folder, name) else return (exclusion, none)
+    folder = @tree.find(folder, name) else return Descent { exclusion, end: none }
     start = at + 1
     if name is [] | ['.'] | ['.', '.'] { continue }
-    exclusion = max(exclusion, @marks[folder].exclusion)
+    exclusion = later_of(exclusion, @marks[folder].exclusion)
   }
 
-  (exclusion, (folder, start))
+  Descent { exclusion, end: Place { folder, name_start: start } }
+}
+
+fn later_of(first: Size?, second: Size?) -> Size? {
+  max(first else return second, second else return first)
 }
 
 fn key_of(path: [Char], ignore_case: Bool) -> List<Char> {

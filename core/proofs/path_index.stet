@@ -40,13 +40,26 @@ spec fn excludes_at(plain: Plain, path: [Char], slash: Int) -> Bool {
     and (plain.key == path[..slash] or plain.key == path[..slash + 1])
 }
 
-// This is the number of the last entry that has the relation to the path, or -1 if none has.
-pub spec fn is_last(added: [Plain], relation: Relation, path: [Char], number: Int) -> Bool {
+// This is the number of the last entry that has the relation to the path, or none if none has.
+pub spec fn is_last(added: [Plain], relation: Relation, path: [Char], last: Size?) -> Bool {
   (every plain in added {
-    if has(plain, relation, path) { plain.number <= number }
+    if has(plain, relation, path) { last is some(number) and plain.number <= number }
   })
-    and (number == -1
-      or any plain in added { plain.number == number and has(plain, relation, path) })
+    and if last is some(number) {
+      any plain in added { plain.number == number and has(plain, relation, path) }
+    }
+}
+
+// The same for exclusions, once the folders in the key's first `count` characters have been passed.
+spec fn is_last_exclusion_so_far(added: [Plain], key: [Char], count: Int, last: Size?) -> Bool {
+  (every plain in added {
+    every slash in 0..count {
+      if excludes_at(plain, key, slash) { last is some(number) and plain.number <= number }
+    }
+  })
+    and if last is some(number) {
+      any plain in added { plain.number == number and excludes_a_folder(plain, key) }
+    }
 }
 
 spec fn are_marks(marks: Marks, folder: [Char], added: [Plain]) -> Bool {
@@ -66,7 +79,7 @@ spec fn are_marks_so_far(
   is_last(added, :own, folder, marks.own)
     and is_last(added, :exclusion, folder, marks.exclusion)
     and if has(new, :inclusion, folder) and folder.size <= count {
-      marks.inclusion == new.number
+      marks.inclusion is some(number) and number == new.number
     } else {
       is_last(added, :inclusion, folder, marks.inclusion)
     }
