@@ -18,6 +18,11 @@ pub type Selection {
 
 type Entry { pattern: Pattern, is_exclusion: Bool }
 
+// A path or a folder is decided by the last entry that meets one of these.
+type Condition =
+  | applies_to_path  // It matches the path, or it excludes one of the path's folders.
+  | bears_on_folder  // It excludes the folder or one above it, or it includes a path below it.
+
 // Fails at the first entry that has a mistake. The empty list is valid, and selects nothing. With
 // `ignore_case`, every entry ignores case as in `parse`, whether it includes or excludes.
 pub fn parse_selection(texts: [Text], ignore_case: Bool = false) -> Selection fails EntryError {
@@ -107,22 +112,12 @@ pub fn Selection.selects(self, path: Str) -> Bool {
 pub fn Selection.deciding_entry(self, path: Str) -> Int? {
   claim terminates
   claim if result is some(number) {
-    is_last_to_apply(@entries, number, path.char_list())
+    is_last_to_meet(@entries, number, :applies_to_path, path.char_list())
   } else {
     every entry in @entries { not applies(entry, path.char_list()) }
   }
 
-  chars = path.char_list()
-  proof plain_entries_apply(self, chars)
-  last_plain = @plain.last_to_apply(chars)
-  for at, number in reverse @others {
-    invariant every done in @others[at..] { not applies(@entries[done], chars) }
-
-    if last_plain is some(plain) and plain > number { break }
-    if @entries[number].applies_to(chars) { return number }
-  }
-
-  last_plain
+  @last_to_meet(:applies_to_path, path.char_list())
 }
 
 // Returns true if each inclusion would skip the folder alone, or has a later exclusion that matches
@@ -147,34 +142,48 @@ pub fn Selection.can_skip(self, folder: Str) -> Bool {
 
   prefix = prefix_below(folder) else return false
   proof if folder.ends_with("/") { text_lemmas.last_char_is_slash(folder) }
-  last = @last_to_bear_on(prefix) else return true
+  last = @last_to_meet(:bears_on_folder, prefix) else return true
 
   // An exclusion overrules every earlier inclusion, and the later ones have been ruled out.
   @entries[last].is_exclusion
 }
 
-// Returns the last entry that excludes the folder or one above it, or could include a path below
-// it.
-fn Selection.last_to_bear_on(self, prefix: [Char]) -> Int? {
-  proved require prefix.last() == '/'
+// Returns the number of the last entry that meets the condition. A folder has its final slash.
+fn Selection.last_to_meet(self, condition: Condition, path: [Char]) -> Size? {
+  proved require condition is :applies_to_path or path.last() == '/'
   claim if result is some(number) {
-    0 <= number < @entries.size and bears_on(@entries[number], prefix)
+    is_last_to_meet(@entries, number, condition, path)
+  } else {
+    every entry in @entries { not meets(entry, condition, path) }
   }
 
-  claim every later, entry in @entries {
-    if later > (result else -1) { not bears_on(entry, prefix) }
+  proof index_agrees(self, path)
+  last_plain = match condition {
+    :applies_to_path => @plain.last_to_apply(path)
+    :bears_on_folder => @plain.last_for_folder(path)
   }
 
-  proof plain_entries_bear_on(self, prefix)
-  last_plain = @plain.last_for_folder(prefix)
+  // Of the other entries, only a later one can overrule that.
   for at, number in reverse @others {
-    invariant every done in @others[at..] { not bears_on(@entries[done], prefix) }
+    invariant every done in @others[at..] { not meets(@entries[done], condition, path) }
 
     if last_plain is some(plain) and plain > number { break }
-    if @entries[number].bears_on_folder(prefix) { return number }
+    if @entries[number].meets(condition, path) { return number }
   }
 
   last_plain
+}
+
+fn Entry.meets(self, condition: Condition, path: [Char]) -> Bool {
+  claim result == meets(self, condition, path)
+
+  segments = @pattern.segments
+  match condition {
+    :applies_to_path => matcher.matches(segments, path)
+      or (@is_exclusion and matcher.matches_a_folder(segments, path))
+    :bears_on_folder if @is_exclusion => matcher.matches_a_folder(segments, path)
+    :bears_on_folder => not matcher.rules_out(segments, path)
+  }
 }
 
 // Returns every folder where a search should start. These are the bases that the inclusions would
@@ -276,20 +285,4 @@ fn shared_folder(first: Str, second: Str) -> Text {
   common = first.common_prefix(second)
   slash = common.find_last('/') else return ""
   common[..slash + 1]
-}
-
-fn Entry.applies_to(self, path: [Char]) -> Bool {
-  claim result == applies(self, path)
-
-  matcher.matches(@pattern.segments, path) or @excludes_a_folder(path)
-}
-
-fn Entry.bears_on_folder(self, prefix: [Char]) -> Bool {
-  @excludes_a_folder(prefix)
-    or (not @is_exclusion and not matcher.rules_out(@pattern.segments, prefix))
-}
-
-// Returns whether this is an exclusion that matches one of the path's folders.
-fn Entry.excludes_a_folder(self, path: [Char]) -> Bool {
-  @is_exclusion and matcher.matches_a_folder(@pattern.segments, path)
 }

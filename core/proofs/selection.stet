@@ -17,15 +17,22 @@ spec fn bears_on(entry: Entry, prefix: [Char]) -> Bool {
   }
 }
 
-spec fn is_last_to_apply(entries: [Entry], number: Int, path: [Char]) -> Bool {
+spec fn meets(entry: Entry, condition: Condition, path: [Char]) -> Bool {
+  match condition {
+    :applies_to_path => applies(entry, path)
+    :bears_on_folder => bears_on(entry, path)
+  }
+}
+
+spec fn is_last_to_meet(entries: [Entry], number: Int, condition: Condition, path: [Char]) -> Bool {
   0 <= number < entries.size
-    and applies(entries[number], path)
-    and every later in number + 1..entries.size { not applies(entries[later], path) }
+    and meets(entries[number], condition, path)
+    and every later in number + 1..entries.size { not meets(entries[later], condition, path) }
 }
 
 spec fn is_selected(entries: [Entry], path: [Char]) -> Bool {
   any number, entry in entries {
-    not entry.is_exclusion and is_last_to_apply(entries, number, path)
+    not entry.is_exclusion and is_last_to_meet(entries, number, :applies_to_path, path)
   }
 }
 
@@ -60,27 +67,19 @@ spec fn is_index_of(index: PathIndex, others: [Size], entries: [Entry]) -> Bool 
     }
 }
 
-proof fn plain_entries_apply(selection: Selection, path: [Char]) {
+// What the index says of a plain entry is what its pattern means.
+proof fn index_agrees(selection: Selection, path: [Char]) {
   spec index = selection.plain
+  spec key = path_index.folded(path, index.ignore_case)
   claim every plain in index.added {
-    applies(selection.entries[plain.number], path)
-      == path_index.has(plain, :applies, path_index.folded(path, index.ignore_case))
+    applies(selection.entries[plain.number], path) == path_index.has(plain, :applies, key)
+      and bears_on(selection.entries[plain.number], path)
+        == path_index.has(plain, :bears_on_folder, key)
   } by {
     segments = selection.entries[plain.number].pattern.segments
     path_index.matches_its_key(segments, plain.key, path, index.ignore_case)
     path_index.matches_its_folder(segments, plain, path, index.ignore_case)
-  }
-}
-
-proof fn plain_entries_bear_on(selection: Selection, prefix: [Char]) {
-  spec index = selection.plain
-  claim every plain in index.added {
-    bears_on(selection.entries[plain.number], prefix)
-      == path_index.has(plain, :bears_on_folder, path_index.folded(prefix, index.ignore_case))
-  } by {
-    segments = selection.entries[plain.number].pattern.segments
-    path_index.matches_below_its_folders(segments, plain.key, prefix, index.ignore_case)
-    path_index.matches_its_folder(segments, plain, prefix, index.ignore_case)
+    path_index.matches_below_its_folders(segments, plain.key, path, index.ignore_case)
   }
 }
 
