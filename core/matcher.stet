@@ -7,6 +7,7 @@ import ./grammar { max_size }
 import ./meaning {
   AnyPath, fits, has_match_after, is_folder_match, is_folder_match_at, is_match, starts_name,
 }
+import ./names
 import ./segments { Segment, leads_forward, separator, starts_with_literals }
 import ./states { State, StateSet }
 
@@ -27,14 +28,19 @@ pub fn matches_a_folder(segments: [Segment], path: [Char]) -> Bool {
 
   finished = State { at: segments.size }
   var current = first_states(segments), next = StateSet.new(segments.size)
+  var name_start: Size = 0
   for position, char in path {
+    invariant name_start <= position and starts_name(path, name_start)
+    invariant every inside in name_start..position { path[inside] != '/' }
+
     // The states depend only on what's been read, so they're those of a match of just that much.
     invariant follows(segments, current.members, path[..position])
 
     // No folder has matched so far.
     invariant every at in 0..position { not is_folder_match_at(segments, path, at) }
 
-    is_folder = char == separator and not ends_with_unlisted_name(path[..position])
+    is_folder = char == separator and not names.is_unlisted(path[name_start..position], dot: '.')
+    if char == separator { name_start = position + 1 }
     proof end_means_match(segments, current.members, path[..position])
     if is_folder and current.has(finished) { return true }
 
@@ -46,11 +52,6 @@ pub fn matches_a_folder(segments: [Segment], path: [Char]) -> Bool {
   }
 
   false
-}
-
-// Returns whether the last name is one that no folder lists, which is an empty one, `.` or `..`.
-fn ends_with_unlisted_name(path: [Char]) -> Bool {
-  path is [] | ['.'] | ['.', '.'] | [.., '/'] | [.., '/', '.'] | [.., '/', '.', '.']
 }
 
 // Returns whether no path that begins with `prefix` can match.

@@ -6,6 +6,7 @@ import ./expansion { stands_for }
 import ./folder_tree { FolderTree, child_of, top }
 import ./layout { reads_as }
 import ./meaning { ends_folder, fits, has_match_after, is_folder_match, is_match }
+import ./names
 import ./segments { Segment, separator }
 
 // The number of the last entry of each kind, for one folder. An entry's whole path counts as a
@@ -132,7 +133,7 @@ fn PathIndex.descend(self, key: [Char]) -> Descent {
     name = key[start..at]
     folder = @tree.find(folder, name) else return Descent { exclusion, end: none }
     start = at + 1
-    if name is [] | ['.'] | ['.', '.'] { continue }
+    if names.is_unlisted(name, dot: '.') { continue }
     exclusion = later_of(exclusion, @marks[folder].exclusion)
   }
 

@@ -1,6 +1,8 @@
 // Chooses where to start walking, so that each base is reached exactly once.
 part proofs/walks
 
+import ./names
+
 // A walk from `start` comes to `base` if that begins with it, and has only listed names after it.
 pub spec fn reaches(start: [u8], base: [u8]) -> Bool {
   start.is_prefix_of(base)
@@ -79,7 +81,7 @@ fn root_size_of(base: [u8]) -> Size {
     invariant every inside in name_start..at { base[inside] != '/' }
 
     if byte != '/' { continue }
-    if base[name_start..at] is "" | "." | ".." { root_size = at + 1 }
+    if names.is_unlisted(base[name_start..at], dot: '.') { root_size = at + 1 }
     name_start = at + 1
   }
 
