@@ -47,9 +47,8 @@ pub fn match_escaped(name: Str, path: Str, ignore_case: Bool) -> Bool {
     and result
       == if ignore_case { is_swap_of(name.char_list(), path.char_list()) } else { path == name }
 
-  proof meaning.literals_match_only_themselves(name.char_list(), path.char_list(), 0)
   proof text_lemmas.same_chars(path, name)
-  proof swapping.name_matches_its_swaps(name.char_list(), path.char_list())
+  proof swapping.name_matches_its_swaps(name.char_list(), path.char_list(), ignore_case)
   wildpath.parse(wildpath.escape(name), ignore_case).matches(path)
 }
 

@@ -76,7 +76,7 @@ fn parse_entry(number: Size, text: [Char], ignore_case: Bool) -> (Entry, List<Ch
   }
 
   claim if succeeds and result.1 is some(path) {
-    path_index.spells(result.0.pattern.segments, path_index.folded(path, ignore_case), ignore_case)
+    path_index.is_key_of(result.0.pattern.segments, spelling.folded(path, ignore_case), ignore_case)
   }
 
   is_exclusion = text.first() == '!'
@@ -91,12 +91,7 @@ fn parse_entry(number: Size, text: [Char], ignore_case: Bool) -> (Entry, List<Ch
   }
 
   path = path_index.plain_path(segments)
-  pattern = pattern_of(segments, ignore_case)
-  proof if path is some(chars) {
-    path_index.literals_spell(pattern.segments, chars, ignore_case)
-  }
-
-  (Entry { pattern, is_exclusion }, path)
+  (Entry { pattern: pattern_of(segments, ignore_case), is_exclusion }, path)
 }
 
 // Returns whether the last entry that applies to the path is an inclusion.

@@ -28,6 +28,7 @@ import ./core/parser
 import ./core/path_index { PathIndex }
 import ./core/segments { Segment, leads_forward, separator, starts_with_literals }
 import ./core/selecting
+import ./core/spelling
 import ./core/text_lemmas
 import ./core/walks
 

@@ -127,16 +127,6 @@ pub proof fn match_has_a_base(segments: [Segment], at: Int, path: [Char], positi
   }
 }
 
-pub proof fn literals_match_only_themselves(name: [Char], path: [Char], at: Int) {
-  require 0 <= at <= name.size, at <= path.size
-  decreases name.size - at
-
-  claim fits(name.map(char => Segment.literal(char)), at, false, path, at)
-    == (path[at..] == name[at..])
-
-  if at < name.size and at < path.size { literals_match_only_themselves(name, path, at + 1) }
-}
-
 pub proof fn separators_come_from_literals(
   segments: [Segment],
   at: Int,

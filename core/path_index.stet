@@ -2,12 +2,11 @@
 // how many there are. A plain entry is one that's just a path, with no wildcard, class or brace.
 part proofs/path_index
 
-import ./expansion { stands_for }
 import ./folder_tree { FolderTree, child_of, top }
-import ./layout { reads_as }
-import ./meaning { ends_folder, fits, has_match_after, is_folder_match, is_match }
+import ./meaning { ends_folder, has_match_after, is_folder_match, is_match }
 import ./names
 import ./segments { Segment, separator }
+import ./spelling { folded }
 
 // The number of the last entry of each kind, for one folder. An entry's whole path counts as a
 // folder too.

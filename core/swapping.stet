@@ -1,10 +1,10 @@
 // Why swapping a path's letters for their partners changes no answer when case is ignored.
 import ./expansion { Plain, matches_from, swap_case, written_out }
 import ./grammar { Token }
-import ./layout { reads_as }
-import ./meaning { fits }
+import ./meaning
 import ./segments { Segment }
 import ./selecting
+import ./spelling
 
 // The second is the first with any of its letters, or none, swapped for their partners.
 pub spec fn is_swap_of(first: [Char], second: [Char]) -> Bool {
@@ -62,28 +62,13 @@ proof fn same_entry_matches(entry: [Char], path: [Char], swapped: [Char]) {
   }
 }
 
-// The segments are what this name becomes when it's escaped, and parsed to ignore case.
-spec fn spells(segments: [Segment], name: [Char]) -> Bool {
-  segments.size == name.size
-    and every at, char in name { reads_as(segments[at], :literal(char), true) }
-}
-
-pub proof fn name_matches_its_swaps(name: [Char], path: [Char]) {
+pub proof fn name_matches_its_swaps(name: [Char], path: [Char], ignore_case: Bool) {
   claim every segments: List<Segment> {
-    if spells(segments, name) { meaning.is_match(segments, path) == is_swap_of(name, path) }
+    if spelling.spells(segments, name, ignore_case) {
+      meaning.is_match(segments, path)
+        == if ignore_case { is_swap_of(name, path) } else { path == name }
+    }
   } by {
-    name_fits_its_swaps(segments, name, path, 0)
+    spelling.matches_only_itself(segments, name, path, ignore_case)
   }
-}
-
-proof fn name_fits_its_swaps(segments: [Segment], name: [Char], path: [Char], at: Int) {
-  require spells(segments, name), 0 <= at <= name.size, at <= path.size
-  decreases name.size - at
-
-  claim fits(segments, at, false, path, at)
-    == (name.size == path.size and every later in at..name.size {
-      path[later] == name[later] or path[later] == swap_case(name[later])
-    })
-
-  if at < name.size and at < path.size { name_fits_its_swaps(segments, name, path, at + 1) }
 }

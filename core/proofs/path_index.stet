@@ -4,17 +4,6 @@ part of path_index
 // The key is the entry's path, in lower case if case is ignored.
 pub spec data Plain { number: Int, key: List<Char>, is_exclusion: Bool }
 
-pub spec fn folded(path: [Char], ignore_case: Bool) -> List<Char> {
-  claim result.size == path.size
-  claim every at, char in path { result[at] == fold(char, ignore_case) }
-
-  path.map(char => fold(char, ignore_case))
-}
-
-spec fn fold(char: Char, ignore_case: Bool) -> Char {
-  if ignore_case { char.lower_ascii() } else { char }
-}
-
 // How an entry can be related to a path. The first three are a folder's marks.
 pub spec type Relation = own | exclusion | inclusion | excludes_a_folder | applies | bears_on_folder
 
@@ -97,41 +86,9 @@ spec fn is_at(paths: [List<Char>], folder: Int, key: [Char], start: Int, count: 
     and every at in start..count { key[at] != '/' }
 }
 
-// The segments are what a plain entry with this key becomes.
-pub spec fn spells(segments: [Segment], key: [Char], ignore_case: Bool) -> Bool {
-  segments.size == key.size and every at, segment in segments {
-    segment is :literal(_) | :class(_)
-      and fold(key[at], ignore_case) == key[at]
-      and every char: Char {
-        stands_for(segment, char, ignore_case: false) == (fold(char, ignore_case) == key[at])
-      }
-  }
-}
-
-pub proof fn literals_spell(segments: [Segment], path: [Char], ignore_case: Bool) {
-  require segments.size == path.size,
-    every at, char in path { reads_as(segments[at], :literal(char), ignore_case) }
-
-  claim spells(segments, folded(path, ignore_case), ignore_case)
-}
-
-pub proof fn matches_its_key(segments: [Segment], key: [Char], path: [Char], ignore_case: Bool) {
-  require spells(segments, key, ignore_case)
-
-  claim is_match(segments, path) == (folded(path, ignore_case) == key)
-
-  fits_its_key(segments, key, path, ignore_case, 0)
-}
-
-proof fn fits_its_key(segments: [Segment], key: [Char], path: [Char], ignore_case: Bool, at: Int) {
-  require spells(segments, key, ignore_case), 0 <= at <= key.size, at <= path.size
-  decreases key.size - at
-
-  claim fits(segments, at, false, path, at)
-    == (key.size == path.size
-      and every later in at..key.size { fold(path[later], ignore_case) == key[later] })
-
-  if at < key.size and at < path.size { fits_its_key(segments, key, path, ignore_case, at + 1) }
+// The segments spell the key, which is already in lower case if case is ignored.
+pub spec fn is_key_of(segments: [Segment], key: [Char], ignore_case: Bool) -> Bool {
+  spelling.spells(segments, key, ignore_case) and folded(key, ignore_case) == key
 }
 
 pub proof fn matches_its_folder(
@@ -140,7 +97,7 @@ pub proof fn matches_its_folder(
   path: [Char],
   ignore_case: Bool,
 ) {
-  require spells(segments, plain.key, ignore_case)
+  require is_key_of(segments, plain.key, ignore_case)
 
   claim has(plain, :excludes_a_folder, folded(path, ignore_case))
     == (plain.is_exclusion and is_folder_match(segments, path))
@@ -149,7 +106,7 @@ pub proof fn matches_its_folder(
   prove every size in 0..=path.size {
     is_match(segments, path[..size]) == (plain.key == key[..size])
   } by {
-    matches_its_key(segments, plain.key, path[..size], ignore_case)
+    spelling.matches_only_itself(segments, plain.key, path[..size], ignore_case)
   }
 }
 
@@ -159,12 +116,12 @@ pub proof fn matches_below_its_folders(
   prefix: [Char],
   ignore_case: Bool,
 ) {
-  require spells(segments, key, ignore_case)
+  require is_key_of(segments, key, ignore_case)
 
   spec is_above = folded(prefix, ignore_case).is_prefix_of(key)
   claim has_match_after(segments, prefix) == is_above
 
   if is_above {
-    matches_its_key(segments, key, prefix + key[prefix.size..], ignore_case)
+    spelling.matches_only_itself(segments, key, prefix + key[prefix.size..], ignore_case)
   }
 }

@@ -56,7 +56,7 @@ spec fn is_index_of(index: PathIndex, others: [Size], entries: [Entry]) -> Bool 
   (every plain in index.added {
     0 <= plain.number < entries.size
       and plain.is_exclusion == entries[plain.number].is_exclusion
-      and path_index.spells(entries[plain.number].pattern.segments, plain.key, index.ignore_case)
+      and path_index.is_key_of(entries[plain.number].pattern.segments, plain.key, index.ignore_case)
   })
     and (every j, number in others {
       number < entries.size and every i in 0..j { others[i] < number }
@@ -70,14 +70,14 @@ spec fn is_index_of(index: PathIndex, others: [Size], entries: [Entry]) -> Bool 
 // What the index says of a plain entry is what its pattern means.
 proof fn index_agrees(selection: Selection, path: [Char]) {
   spec index = selection.plain
-  spec key = path_index.folded(path, index.ignore_case)
+  spec key = spelling.folded(path, index.ignore_case)
   claim every plain in index.added {
     applies(selection.entries[plain.number], path) == path_index.has(plain, :applies, key)
       and bears_on(selection.entries[plain.number], path)
         == path_index.has(plain, :bears_on_folder, key)
   } by {
     segments = selection.entries[plain.number].pattern.segments
-    path_index.matches_its_key(segments, plain.key, path, index.ignore_case)
+    spelling.matches_only_itself(segments, plain.key, path, index.ignore_case)
     path_index.matches_its_folder(segments, plain, path, index.ignore_case)
     path_index.matches_below_its_folders(segments, plain.key, path, index.ignore_case)
   }
