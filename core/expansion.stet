@@ -3,15 +3,15 @@
 import ./grammar { Token }
 import ./segments { Segment }
 
-// A pattern with no braces left in it.
-pub type Plain = List<Segment>
+// One way to write a pattern out, with no braces left in it.
+pub type Alternative = List<Segment>
 
 pub spec fn is_match(tokens: [Token], path: [Char], ignore_case: Bool) -> Bool {
-  any plain in written_out(tokens, 0) { matches_from(plain, path, 0, ignore_case) }
+  any alternative in written_out(tokens, 0) { matches_from(alternative, path, 0, ignore_case) }
 }
 
 // All the ways to go on from the token at `at` to the end of the pattern.
-pub spec fn written_out(tokens: [Token], at: Int) -> List<Plain> {
+pub spec fn written_out(tokens: [Token], at: Int) -> List<Alternative> {
   decreases (tokens.size - at, 0)
 
   token = tokens.get(at) else return [[]]
@@ -24,7 +24,7 @@ pub spec fn written_out(tokens: [Token], at: Int) -> List<Plain> {
 }
 
 // All the ways to go on with the alternative that starts at `at`, or with one of those after it.
-pub spec fn alternatives(tokens: [Token], at: Int) -> List<Plain> {
+pub spec fn alternatives(tokens: [Token], at: Int) -> List<Alternative> {
   require 0 <= at <= tokens.size
   decreases (tokens.size - at, 1)
 
@@ -65,36 +65,41 @@ spec fn depth_after(token: Token, depth: Int) -> Int {
 
 // The base of each alternative, with repeats.
 pub spec fn own_bases(tokens: [Token], ignore_case: Bool) -> List<List<Char>> {
-  written_out(tokens, 0).map(plain => own_base(plain, ignore_case))
+  written_out(tokens, 0).map(alternative => own_base(alternative, ignore_case))
 }
 
 // What a pattern with no braces spells before its first wildcard or class, through the last slash.
 // If case is ignored, a letter ends that too.
-pub spec fn own_base(plain: Plain, ignore_case: Bool) -> List<Char> {
+pub spec fn own_base(alternative: Alternative, ignore_case: Bool) -> List<Char> {
   opaque
 
-  fixed = leading_chars(plain, ignore_case)
+  fixed = leading_chars(alternative, ignore_case)
   slash = fixed.find_last_where(char => char == '/') else return []
   fixed[..slash + 1]
 }
 
-spec fn leading_chars(plain: Plain, ignore_case: Bool) -> List<Char> {
-  some(:literal(char)) = plain.first() else return []
+spec fn leading_chars(alternative: Alternative, ignore_case: Bool) -> List<Char> {
+  some(:literal(char)) = alternative.first() else return []
   if ignore_case and has_partner(char) { return [] }
-  [char] + leading_chars(plain[1..], ignore_case)
+  [char] + leading_chars(alternative[1..], ignore_case)
 }
 
 // Whether a pattern with no braces matches the path from `position` on.
-pub spec fn matches_from(plain: Plain, path: [Char], position: Int, ignore_case: Bool) -> Bool {
+pub spec fn matches_from(
+  alternative: Alternative,
+  path: [Char],
+  position: Int,
+  ignore_case: Bool,
+) -> Bool {
   require 0 <= position <= path.size
-  decreases (path.size - position, plain.size)
+  decreases (path.size - position, alternative.size)
 
-  first = plain.first() else return position == path.size
-  rest = plain[1..]
+  first = alternative.first() else return position == path.size
+  rest = alternative[1..]
   if position < path.size
       and stands_for(first, path[position], ignore_case)
       and matches_from(
-        if first is :star | :double_star { plain } else { rest },
+        if first is :star | :double_star { alternative } else { rest },
         path,
         position + 1,
         ignore_case,

@@ -1,7 +1,7 @@
 // Which segments a pattern's tokens become, and why those mean just what expansion.stet says.
 import ./expansion {
-  Plain, alternative_end, alternatives, group_end, has_partner, matches_from, own_base, stands_for,
-  written_out,
+  Alternative, alternative_end, alternatives, group_end, has_partner, matches_from, own_base,
+  stands_for, written_out,
 }
 import ./grammar { Token, max_size }
 import ./meaning { bases_from, fits, starts_name, with_first }
@@ -119,7 +119,7 @@ pub proof fn matches_as_written_out(
 
 // `skips` is as in meaning.fits.
 spec fn any_fits(
-  plains: [Plain],
+  choices: [Alternative],
   skips: Bool,
   path: [Char],
   position: Int,
@@ -129,11 +129,12 @@ spec fn any_fits(
 
   require 0 <= position <= path.size
 
-  any plain in plains {
+  any alternative in choices {
     if skips {
-      plain.first() == :literal('/') and matches_from(plain[1..], path, position, ignore_case)
+      alternative.first() == :literal('/')
+        and matches_from(alternative[1..], path, position, ignore_case)
     } else {
-      matches_from(plain, path, position, ignore_case)
+      matches_from(alternative, path, position, ignore_case)
     }
   }
 }
@@ -203,7 +204,7 @@ proof fn fork_fits(
 // Putting one segment before several patterns acts on all of them as it would on one.
 proof fn piece_fits(
   segment: Segment,
-  rests: [Plain],
+  rests: [Alternative],
   skips: Bool,
   path: [Char],
   position: Int,
@@ -211,16 +212,16 @@ proof fn piece_fits(
 ) {
   require 0 <= position <= path.size
 
-  spec plains = rests.map(rest => [segment] + rest)
+  spec choices = rests.map(rest => [segment] + rest)
   spec is_star = segment is :star | :double_star
-  claim any_fits(plains, skips, path, position, ignore_case)
+  claim any_fits(choices, skips, path, position, ignore_case)
     == if skips {
       segment == :literal('/') and any_fits(rests, false, path, position, ignore_case)
     } else {
       (position < path.size
           and stands_for(segment, path[position], ignore_case)
           and any_fits(
-            if is_star { plains } else { rests },
+            if is_star { choices } else { rests },
             false,
             path,
             position + 1,
@@ -248,7 +249,7 @@ proof fn token_bases(segments: [Segment], tokens: [Token], at: Int, ignore_case:
   decreases (tokens.size - at, 0)
 
   claim bases_from(segments, index_of(tokens, at))
-    == written_out(tokens, at).map(plain => own_base(plain, ignore_case))
+    == written_out(tokens, at).map(alternative => own_base(alternative, ignore_case))
 
   if at == tokens.size { return }
   if tokens[at] is :piece(segment) {
@@ -278,7 +279,7 @@ proof fn fork_bases(segments: [Segment], tokens: [Token], at: Int, ignore_case: 
   decreases (tokens.size - at, 1)
 
   claim bases_from(segments, index_of(tokens, at) - 1)
-    == alternatives(tokens, at).map(plain => own_base(plain, ignore_case))
+    == alternatives(tokens, at).map(alternative => own_base(alternative, ignore_case))
 
   token_bases(segments, tokens, at, ignore_case)
   end = alternative_end(tokens, at, 0)

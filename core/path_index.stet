@@ -29,7 +29,7 @@ pub type PathIndex {
   pub readonly ignore_case: Bool,  // If this is set, the tree's names are in lower case.
   tree: FolderTree,
   marks: List<Marks>,  // By the folders' numbers.
-  pub readonly added: ProofOnly<List<Plain>>,
+  pub readonly added: ProofOnly<List<PlainEntry>>,
 }
   claim @marks.size == @tree.paths.size
   claim are_in_tree(@added, @tree.paths)
@@ -51,7 +51,7 @@ pub fn plain_path(segments: [Segment]) -> List<Char>? {
 
 pub fn PathIndex.add(edit self, number: Size, path: [Char], is_exclusion: Bool) {
   proved require every earlier in @added { earlier.number < number }
-  spec plain = Plain { number, key: folded(path, old @ignore_case), is_exclusion }
+  spec plain = PlainEntry { number, key: folded(path, old @ignore_case), is_exclusion }
   claim @added == old @added + [plain] and @ignore_case == old @ignore_case
 
   key = key_of(path, @ignore_case)

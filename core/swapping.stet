@@ -1,5 +1,5 @@
 // Why swapping a path's letters for their partners changes no answer when case is ignored.
-import ./expansion { Plain, matches_from, swap_case, written_out }
+import ./expansion { Alternative, matches_from, swap_case, written_out }
 import ./grammar { Token }
 import ./meaning
 import ./segments { Segment }
@@ -17,25 +17,26 @@ pub proof fn same_match(tokens: [Token], path: [Char], swapped: [Char]) {
 
   claim expansion.is_match(tokens, path, true) == expansion.is_match(tokens, swapped, true)
 
-  prove every plain in written_out(tokens, 0) {
-    matches_from(plain, path, 0, true) == matches_from(plain, swapped, 0, true)
+  prove every alternative in written_out(tokens, 0) {
+    matches_from(alternative, path, 0, true) == matches_from(alternative, swapped, 0, true)
   } by {
-    same_match_from(plain, path, swapped, 0)
+    same_match_from(alternative, path, swapped, 0)
   }
 }
 
-proof fn same_match_from(plain: Plain, path: [Char], swapped: [Char], position: Int) {
+proof fn same_match_from(alternative: Alternative, path: [Char], swapped: [Char], position: Int) {
   require is_swap_of(path, swapped), 0 <= position <= path.size
-  decreases (path.size - position, plain.size)
+  decreases (path.size - position, alternative.size)
 
-  claim matches_from(plain, path, position, true) == matches_from(plain, swapped, position, true)
+  claim matches_from(alternative, path, position, true)
+    == matches_from(alternative, swapped, position, true)
 
-  if plain.is_empty() { return }
-  same_match_from(plain[1..], path, swapped, position)
-  if plain.size > 1 { same_match_from(plain[2..], path, swapped, position) }
+  if alternative.is_empty() { return }
+  same_match_from(alternative[1..], path, swapped, position)
+  if alternative.size > 1 { same_match_from(alternative[2..], path, swapped, position) }
   if position < path.size {
-    same_match_from(plain, path, swapped, position + 1)
-    same_match_from(plain[1..], path, swapped, position + 1)
+    same_match_from(alternative, path, swapped, position + 1)
+    same_match_from(alternative[1..], path, swapped, position + 1)
   }
 }
 

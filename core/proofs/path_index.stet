@@ -2,12 +2,12 @@
 part of path_index
 
 // The key is the entry's path, in lower case if case is ignored.
-pub spec data Plain { number: Int, key: List<Char>, is_exclusion: Bool }
+pub spec data PlainEntry { number: Int, key: List<Char>, is_exclusion: Bool }
 
 // How an entry can be related to a path. The first three are a folder's marks.
 pub spec type Relation = own | exclusion | inclusion | excludes_a_folder | applies | bears_on_folder
 
-pub spec fn has(plain: Plain, relation: Relation, path: [Char]) -> Bool {
+pub spec fn has(plain: PlainEntry, relation: Relation, path: [Char]) -> Bool {
   match relation {
     :own => plain.key + ['/'] == path
     :exclusion => plain.is_exclusion and (plain.key + ['/'] == path or plain.key == path)
@@ -19,18 +19,18 @@ pub spec fn has(plain: Plain, relation: Relation, path: [Char]) -> Bool {
   }
 }
 
-spec fn excludes_a_folder(plain: Plain, path: [Char]) -> Bool {
+spec fn excludes_a_folder(plain: PlainEntry, path: [Char]) -> Bool {
   any slash in 0..path.size { excludes_at(plain, path, slash) }
 }
 
-spec fn excludes_at(plain: Plain, path: [Char], slash: Int) -> Bool {
+spec fn excludes_at(plain: PlainEntry, path: [Char], slash: Int) -> Bool {
   plain.is_exclusion
     and ends_folder(path, slash)
     and (plain.key == path[..slash] or plain.key == path[..slash + 1])
 }
 
 // This is the number of the last entry that has the relation to the path, or none if none has.
-pub spec fn is_last(added: [Plain], relation: Relation, path: [Char], last: Size?) -> Bool {
+pub spec fn is_last(added: [PlainEntry], relation: Relation, path: [Char], last: Size?) -> Bool {
   (every plain in added {
     if has(plain, relation, path) { last is some(number) and plain.number <= number }
   })
@@ -40,7 +40,12 @@ pub spec fn is_last(added: [Plain], relation: Relation, path: [Char], last: Size
 }
 
 // The same for exclusions, once the folders in the key's first `count` characters have been passed.
-spec fn is_last_exclusion_so_far(added: [Plain], key: [Char], count: Int, last: Size?) -> Bool {
+spec fn is_last_exclusion_so_far(
+  added: [PlainEntry],
+  key: [Char],
+  count: Int,
+  last: Size?,
+) -> Bool {
   (every plain in added {
     every slash in 0..count {
       if excludes_at(plain, key, slash) { last is some(number) and plain.number <= number }
@@ -51,7 +56,7 @@ spec fn is_last_exclusion_so_far(added: [Plain], key: [Char], count: Int, last: 
     }
 }
 
-spec fn are_marks(marks: Marks, folder: [Char], added: [Plain]) -> Bool {
+spec fn are_marks(marks: Marks, folder: [Char], added: [PlainEntry]) -> Bool {
   is_last(added, :own, folder, marks.own)
     and is_last(added, :exclusion, folder, marks.exclusion)
     and is_last(added, :inclusion, folder, marks.inclusion)
@@ -61,8 +66,8 @@ spec fn are_marks(marks: Marks, folder: [Char], added: [Plain]) -> Bool {
 spec fn are_marks_so_far(
   marks: Marks,
   folder: [Char],
-  added: [Plain],
-  new: Plain,
+  added: [PlainEntry],
+  new: PlainEntry,
   count: Int,
 ) -> Bool {
   is_last(added, :own, folder, marks.own)
@@ -74,7 +79,7 @@ spec fn are_marks_so_far(
     }
 }
 
-spec fn are_in_tree(added: [Plain], paths: [List<Char>]) -> Bool {
+spec fn are_in_tree(added: [PlainEntry], paths: [List<Char>]) -> Bool {
   every plain in added { paths.has(plain.key + ['/']) }
 }
 
@@ -93,7 +98,7 @@ pub spec fn is_key_of(segments: [Segment], key: [Char], ignore_case: Bool) -> Bo
 
 pub proof fn matches_its_folder(
   segments: [Segment],
-  plain: Plain,
+  plain: PlainEntry,
   path: [Char],
   ignore_case: Bool,
 ) {
