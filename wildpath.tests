@@ -1,13 +1,8 @@
+// Tests a pattern's characters, classes and stars, which folders it skips, and `escape`. Braces,
+// mistakes, bases, case and selections each have their own file in tests/.
 import glob
 import ./core/named_classes { NamedClass }
-
-fn is_match(pattern: Str, path: Str) -> Bool { parse(pattern).matches(path) }
-
-// Returns the problem and its position, or none if the pattern is valid.
-fn mistake(pattern: Str) -> (Problem, Size)? {
-  _ = parse(pattern) catch e { return (e.problem, e.position) }
-  none
-}
+import ./tests/helpers { is_match }
 
 // Ordinary and escaped characters.
 test is_match {
@@ -38,11 +33,6 @@ test is_match {
   "a/*/b", "a/b"        => false
   "a*b*c", "abxbcxc"    => true
   "a*b*c", "abxbcx"     => false
-}
-
-test "a backslash needs a character after it" {
-  expect mistake(`é\`) == (:unfinished_escape, 1)
-  expect mistake(`\\`) is none
 }
 
 test "many stars don't cause backtracking" {
@@ -78,35 +68,6 @@ test "no class matches a separator" {
   expect not is_match(each("a[!x]b", `a[\/]b`, "a[+-9]b"), "a/b")
 }
 
-test mistake {
-  "src/[ab"  => (:unclosed_bracket, 4)
-  "[a]é["    => (:unclosed_bracket, 4)
-  "[]"       => (:unclosed_bracket, 0)
-  "[!]"      => (:unclosed_bracket, 0)
-  "[a-"      => (:unclosed_bracket, 0)
-  `[a\]`     => (:unclosed_bracket, 0)
-  `[a\`      => (:unfinished_escape, 2)
-  `\[a`      => none
-  "x[z-a]"   => (:backward_range, 2)
-  "[0-9a-Z]" => (:backward_range, 4)
-  `[\b-\a]`  => (:backward_range, 1)
-}
-
-test "a forgotten bracket is reported, though a later name has one that could close it" {
-  expect mistake("src/[ab/*.[ch]") == (:unclosed_bracket, 4)
-}
-
-// A slash in a class shows that its ] was forgotten, unless there's another mistake in that class.
-test mistake {
-  "[/]"        => (:unclosed_bracket, 0)
-  "[+-/]"      => (:unclosed_bracket, 0)
-  `[\\/]`      => (:unclosed_bracket, 0)
-  "[]/]"       => (:unclosed_bracket, 0)
-  "[a/b][z-a]" => (:unclosed_bracket, 0)
-  "[a/z-a]"    => (:backward_range, 3)
-  "[z-/]"      => (:backward_range, 1)
-}
-
 // A class can still have a slash that's negated, escaped or inside a range.
 test is_match {
   "[^/]*.c", "a.c"         => true
@@ -114,30 +75,6 @@ test is_match {
   "[+-9]", "/"             => false
   `a[\/]b`, "a/b"          => false
   escape("[a/b]"), "[a/b]" => true
-}
-
-// The forgotten brackets that go unnoticed.
-test mistake {
-  "src/[ab*.[ch]"   => none
-  "src/[!ab/*.[ch]" => none
-  `src/[ab\/*.[ch]` => none
-  "src/ab]/*.[ch]"  => none
-}
-
-test "a forgotten bracket can swallow an alternative" {
-  pattern = parse(`{*.[ch,*.[ab]}`)
-  expect pattern.matches("x.c") and pattern.matches("x.,") and not pattern.matches("x.o")
-}
-
-test "a mistake prints its problem and its position" {
-  message = {
-    _ = parse("*.[z-a]")
-    ""
-  } catch e {
-    "{e}"
-  }
-
-  expect message == "backward character range at position 3"
 }
 
 // Named classes.
@@ -150,11 +87,6 @@ test is_match {
   "[[:a]", ":"                 => true
 }
 
-test "a misspelled class name is reported" {
-  expect mistake("x[a[:digits:]]") == (:unknown_class, 3)
-  expect mistake("[[:digit:]") == (:unclosed_bracket, 0)
-}
-
 test "named classes have the same members as in the glob library" {
   name = each(NamedClass.all).name
   text = "[[:{name}:]]"
@@ -163,43 +95,6 @@ test "named classes have the same members as in the glob library" {
     path = "{Char(byte)}"
     expect pattern.matches(path) == glob.fnmatch(text, path, glob.Options { is_path: true })
   }
-}
-
-// Braces.
-test is_match {
-  `*.{png,svg}`, "a.png"     => true
-  `*.{png,svg}`, "a.svg"     => true
-  `*.{png,svg}`, "a."        => false
-  `*.{png,svg}`, "a.pngsvg"  => false
-  `a{,.bak}`, "a"            => true
-  `{a,b{c,d},e}f`, "bdf"     => true
-  `{a,b{c,d},e}f`, "bf"      => false
-  `{src/*,lib}/a`, "src/x/a" => true
-  `{a}{}`, "a"               => true
-  `{a\,b,c}`, "a,b"          => true
-  `{[,}],c}`, "}"            => true
-  `a,b}`, "a,b}"             => true
-  `*{*,a}`, "x/y"            => false
-}
-
-test "the first brace that's left open is reported" {
-  expect mistake(`*.{png,svg`) == (:unclosed_brace, 2)
-  expect mistake(`{a}{b,{c}`) == (:unclosed_brace, 3)
-  expect mistake(`{a,{b`) == (:unclosed_brace, 0)
-  expect mistake(`{a\}`) == (:unclosed_brace, 0)
-  expect mistake(`{a,[b}`) == (:unclosed_bracket, 3)
-}
-
-test "braces with 2^200 combinations aren't expanded" {
-  pattern = parse(`{a,*}`.repeat(200) + "b")
-  expect pattern.matches("a".repeat(200) + "b")
-  expect not pattern.matches("a".repeat(200))
-}
-
-test "braces can be nested to any depth" {
-  depth = 100_000
-  pattern = parse(`{a,`.repeat(depth) + "b" + "}".repeat(depth))
-  expect pattern.matches("a") and pattern.matches("b") and not pattern.matches("c")
 }
 
 // Two stars.
@@ -288,42 +183,6 @@ test "a folder gets the same answer with and without its final slash" {
   expect pattern.can_skip(folder) == pattern.can_skip("{folder}/")
 }
 
-fn base_of(pattern: Str) -> Text { parse(pattern).base() }
-
-test base_of {
-  `src/**/*.{png,svg}` => "src/"
-  "src/ui/icon*.png"   => "src/ui/"
-  "src/main.c"         => "src/"
-  "src/"               => "src/"
-  "src/?/a"            => "src/"
-  "src/[ab]/a"         => "src/"
-  "src*/a"             => ""
-  "main.c"             => ""
-  ""                   => ""
-  "/*"                 => "/"
-  "../é/*"             => "../é/"
-  `\[id\]/*`           => "[id]/"
-  `{src,lib}/*`        => ""
-  `{src/a/*,src/b/*}`  => "src/"
-  `{/etc/*,/var/*}`    => "/"
-  `{/etc,./src}/*`     => ""
-  `a{,/b/*}`           => ""
-  "[a]/b"              => ""
-  `{a/[\/],b/c}`       => ""
-}
-
-test "alternatives that differ only in length still share a base" {
-  expect base_of(`{,a/}a/*`) == "a/"
-  expect base_of(`{,a/}`.repeat(20) + "a/".repeat(20) + "*") == "a/".repeat(20)
-}
-
-test "with very many of those, the base stops early, but not in its first 64 characters" {
-  deepest = "a/".repeat(1000)
-  base = base_of(`{,a/}`.repeat(1000) + deepest + "*")
-  expect deepest.starts_with(base) and base.ends_with("/")
-  expect 64 <= base.size < deepest.size
-}
-
 test escape {
   "src/é.c"  => "src/é.c"
   "[id]/**?" => `\[id\]/\*\*\?`
@@ -360,6 +219,4 @@ test is_match {
   "[[=a=]]", "a]"           => true
   "[[:^digit:]]", "a"       => false
   "[0-[:digit:]]", "5]"     => true
-  `{1..3}`, "2"             => false
-  `{1..3}`, "1..3"          => true
 }

@@ -1,8 +1,43 @@
-// Tests `bases` on examples, and against a model that writes out every brace.
+// Tests a pattern's `base` and `bases` on examples, and `bases` against a model that writes out
+// every brace.
 import wildpath { TooManyBases }
+import ./helpers { thousand }
 
-const digit = `{0,1,2,3,4,5,6,7,8,9}`
-const thousand = digit.repeat(3)
+fn base_of(pattern: Str) -> Text { wildpath.parse(pattern).base() }
+
+test base_of {
+  `src/**/*.{png,svg}` => "src/"
+  "src/ui/icon*.png"   => "src/ui/"
+  "src/main.c"         => "src/"
+  "src/"               => "src/"
+  "src/?/a"            => "src/"
+  "src/[ab]/a"         => "src/"
+  "src*/a"             => ""
+  "main.c"             => ""
+  ""                   => ""
+  "/*"                 => "/"
+  "../é/*"             => "../é/"
+  `\[id\]/*`           => "[id]/"
+  `{src,lib}/*`        => ""
+  `{src/a/*,src/b/*}`  => "src/"
+  `{/etc/*,/var/*}`    => "/"
+  `{/etc,./src}/*`     => ""
+  `a{,/b/*}`           => ""
+  "[a]/b"              => ""
+  `{a/[\/],b/c}`       => ""
+}
+
+test "alternatives that differ only in length still share a base" {
+  expect base_of(`{,a/}a/*`) == "a/"
+  expect base_of(`{,a/}`.repeat(20) + "a/".repeat(20) + "*") == "a/".repeat(20)
+}
+
+test "with very many of those, the base stops early, but not in its first 64 characters" {
+  deepest = "a/".repeat(1000)
+  base = base_of(`{,a/}`.repeat(1000) + deepest + "*")
+  expect deepest.starts_with(base) and base.ends_with("/")
+  expect 64 <= base.size < deepest.size
+}
 
 fn bases_of(pattern: Str, ignore_case: Bool = false) -> List<Text> {
   wildpath.parse(pattern, ignore_case).bases()

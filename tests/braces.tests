@@ -1,6 +1,51 @@
-// Compares a pattern with its alternatives written out as text, on the tokens that could be taken
-// for part of the braces around them. model.tests has the stars and slashes.
+// Tests braces on examples, and against their alternatives written out as text.
 import wildpath
+import ./helpers { is_match }
+
+test is_match {
+  `*.{png,svg}`, "a.png"     => true
+  `*.{png,svg}`, "a.svg"     => true
+  `*.{png,svg}`, "a."        => false
+  `*.{png,svg}`, "a.pngsvg"  => false
+  `a{,.bak}`, "a"            => true
+  `{a,b{c,d},e}f`, "bdf"     => true
+  `{a,b{c,d},e}f`, "bf"      => false
+  `{src/*,lib}/a`, "src/x/a" => true
+  `{a}{}`, "a"               => true
+  `{a\,b,c}`, "a,b"          => true
+  `{[,}],c}`, "}"            => true
+  `a,b}`, "a,b}"             => true
+  `*{*,a}`, "x/y"            => false
+  `{1..3}`, "2"              => false
+  `{1..3}`, "1..3"           => true
+}
+
+test "braces with 2^200 combinations aren't expanded" {
+  pattern = wildpath.parse(`{a,*}`.repeat(200) + "b")
+  expect pattern.matches("a".repeat(200) + "b")
+  expect not pattern.matches("a".repeat(200))
+}
+
+test "braces can be nested to any depth" {
+  depth = 100_000
+  pattern = wildpath.parse(`{a,`.repeat(depth) + "b" + "}".repeat(depth))
+  expect pattern.matches("a") and pattern.matches("b") and not pattern.matches("c")
+}
+
+test "millions of empty combinations match only the empty path" {
+  pattern = wildpath.parse(`{,,,}`.repeat(11))
+  expect pattern.matches("")
+  expect not pattern.matches("{each(alphabet)}")
+}
+
+test "a comma or a closing brace is an ordinary character once the braces have closed" {
+  pattern = wildpath.parse(`,}{a,{é}},}`)
+  expect pattern.matches(",}a,}") and pattern.matches(",}é,}")
+  expect not pattern.matches(each(",}a", ",}", ",}a}", "a"))
+}
+
+// The model below has the tokens that could be taken for part of the braces around them.
+// model.tests has the stars and slashes.
 
 const alphabet = `a/,{}\*é𝄞`.char_list()
 
@@ -116,15 +161,3 @@ fn combinations(pieces: [Piece]) -> Int {
 type Pieces = List<Piece> where written(it).size <= 60 and combinations(it) <= 48
 
 test "generated braces match what their alternatives do" (pieces: Pieces) { check(pieces) }
-
-test "millions of empty combinations match only the empty path" {
-  pattern = wildpath.parse(`{,,,}`.repeat(11))
-  expect pattern.matches("")
-  expect not pattern.matches("{each(alphabet)}")
-}
-
-test "a comma or a closing brace is an ordinary character once the braces have closed" {
-  pattern = wildpath.parse(`,}{a,{é}},}`)
-  expect pattern.matches(",}a,}") and pattern.matches(",}é,}")
-  expect not pattern.matches(each(",}a", ",}", ",}a}", "a"))
-}

@@ -1,6 +1,85 @@
-// Plants mistakes among valid parts, and expects the right one of them to be named. The answer
-// comes from how the pattern was put together, and not from reading it.
+// Tests which mistake is reported and where, on examples and on mistakes that are planted.
 import wildpath { Problem }
+
+// Returns the problem and its position, or none if the pattern is valid.
+fn reported(text: Str, ignore_case: Bool = false) -> (Problem, Int)? {
+  _ = wildpath.parse(text, ignore_case) catch e { return (e.problem, e.position) }
+  none
+}
+
+test "a backslash needs a character after it" {
+  expect reported(`é\`) == (:unfinished_escape, 1)
+  expect reported(`\\`) is none
+}
+
+test reported {
+  "src/[ab"  => (:unclosed_bracket, 4)
+  "[a]é["    => (:unclosed_bracket, 4)
+  "[]"       => (:unclosed_bracket, 0)
+  "[!]"      => (:unclosed_bracket, 0)
+  "[a-"      => (:unclosed_bracket, 0)
+  `[a\]`     => (:unclosed_bracket, 0)
+  `[a\`      => (:unfinished_escape, 2)
+  `\[a`      => none
+  "x[z-a]"   => (:backward_range, 2)
+  "[0-9a-Z]" => (:backward_range, 4)
+  `[\b-\a]`  => (:backward_range, 1)
+}
+
+test "a forgotten bracket is reported, though a later name has one that could close it" {
+  expect reported("src/[ab/*.[ch]") == (:unclosed_bracket, 4)
+}
+
+// A slash in a class shows that its ] was forgotten, unless there's another mistake in that class.
+test reported {
+  "[/]"        => (:unclosed_bracket, 0)
+  "[+-/]"      => (:unclosed_bracket, 0)
+  `[\\/]`      => (:unclosed_bracket, 0)
+  "[]/]"       => (:unclosed_bracket, 0)
+  "[a/b][z-a]" => (:unclosed_bracket, 0)
+  "[a/z-a]"    => (:backward_range, 3)
+  "[z-/]"      => (:backward_range, 1)
+}
+
+// The forgotten brackets that go unnoticed.
+test reported {
+  "src/[ab*.[ch]"   => none
+  "src/[!ab/*.[ch]" => none
+  `src/[ab\/*.[ch]` => none
+  "src/ab]/*.[ch]"  => none
+}
+
+test "a forgotten bracket can swallow an alternative" {
+  pattern = wildpath.parse(`{*.[ch,*.[ab]}`)
+  expect pattern.matches("x.c") and pattern.matches("x.,") and not pattern.matches("x.o")
+}
+
+test "a misspelled class name is reported" {
+  expect reported("x[a[:digits:]]") == (:unknown_class, 3)
+  expect reported("[[:digit:]") == (:unclosed_bracket, 0)
+}
+
+test "the first brace that's left open is reported" {
+  expect reported(`*.{png,svg`) == (:unclosed_brace, 2)
+  expect reported(`{a}{b,{c}`) == (:unclosed_brace, 3)
+  expect reported(`{a,{b`) == (:unclosed_brace, 0)
+  expect reported(`{a\}`) == (:unclosed_brace, 0)
+  expect reported(`{a,[b}`) == (:unclosed_bracket, 3)
+}
+
+test "a mistake prints its problem and its position" {
+  message = {
+    _ = wildpath.parse("*.[z-a]")
+    ""
+  } catch e {
+    "{e}"
+  }
+
+  expect message == "backward character range at position 3"
+}
+
+// The tests below plant mistakes among valid parts, and expect the right one of them to be named.
+// The answer comes from how the pattern was put together, and not from reading it.
 
 // A part reads the same wherever it stands. `offset` counts the characters before its mistake.
 table Part       | text: Str       | problem: Problem? | offset: Size {
@@ -48,11 +127,6 @@ fn expected(parts: [Part], ending: Ending) -> (Problem, Int)? {
 
   if ending.problem is some(problem) { return (problem, position + ending.offset) }
   (:unclosed_brace, try open.first())
-}
-
-fn reported(text: Str, ignore_case: Bool = false) -> (Problem, Int)? {
-  _ = wildpath.parse(text, ignore_case) catch e { return (e.problem, e.position) }
-  none
 }
 
 fn check(parts: [Part], ending: Ending) {
@@ -121,4 +195,22 @@ test "a class is unclosed just if it has an unescaped slash and isn't negated" {
   expect reported("[{inside}z-a]") == (:backward_range, 1 + inside.char_count())
   expect reported("[{inside}[:no:]]") == (:unknown_class, 1 + inside.char_count())
   if has_bare_slash { expect reported("[{inside}][z-a]") == (:unclosed_bracket, 0) }
+}
+
+test "any text is either parsed, or refused at a character that explains why" (picks: List<u8>) {
+  alphabet = `ab/-!^:,é\*?[]{}`.char_list()
+  chars = picks.map(pick => alphabet[Int(pick) % alphabet.size])
+  pattern = wildpath.parse(Text.from_chars(chars)) catch e {
+    match e.problem {
+      :unclosed_bracket | :unknown_class => expect chars[e.position] == '['
+      :unclosed_brace => expect chars[e.position] == '{'
+      :backward_range => expect chars[e.position + 1..].first_items(2).has('-')
+      :unfinished_escape => expect chars[e.position..] == ['\\']
+    }
+
+    return
+  }
+
+  base = pattern.base()
+  expect base == "" or base.ends_with("/")
 }

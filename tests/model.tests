@@ -181,21 +181,3 @@ test "patterns without braces agree with the glob library" {
     expect pattern.matches(path) == glob.fnmatch(text, path, glob.Options { is_path: true })
   }
 }
-
-test "any text is either parsed, or refused at a character that explains why" (picks: List<u8>) {
-  alphabet = `ab/-!^:,é\*?[]{}`.char_list()
-  chars = picks.map(pick => alphabet[Int(pick) % alphabet.size])
-  pattern = wildpath.parse(Text.from_chars(chars)) catch e {
-    match e.problem {
-      :unclosed_bracket | :unknown_class => expect chars[e.position] == '['
-      :unclosed_brace => expect chars[e.position] == '{'
-      :backward_range => expect chars[e.position + 1..].first_items(2).has('-')
-      :unfinished_escape => expect chars[e.position..] == ['\\']
-    }
-
-    return
-  }
-
-  base = pattern.base()
-  expect base == "" or base.ends_with("/")
-}

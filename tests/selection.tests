@@ -1,5 +1,6 @@
 // Tests selections on examples.
 import wildpath { EntryError, TooManyBases, escape, parse_selection }
+import ./helpers { digit, thousand }
 
 const tests: List<Text> = ["**/*.test.js", "!**/node_modules", "!.git/"]
 const all_but_build: List<Text> = ["**", "!build/**", "build/docs/*.html", "!**/draft*"]
@@ -147,9 +148,6 @@ test "a path can be 50,000 folders deep" {
   expect decide(entries, "{deep}b/x") == (false, 1)
   expect not skips(entries, deep)
 }
-
-const digit = `{0,1,2,3,4,5,6,7,8,9}`
-const thousand = digit.repeat(3)
 
 fn bases_of(entries: [Text]) -> List<Text> { parse_selection(entries).bases() }
 
