@@ -2,6 +2,7 @@
 // every brace.
 import wildpath { TooManyBases }
 import ./helpers { thousand }
+import ./pattern_trees { Spelled, expanded, written }
 
 fn base_of(pattern: Str) -> Text { wildpath.parse(pattern).base() }
 
@@ -102,33 +103,19 @@ table Token | text: Str {
   folder    | "a/"
   parent    | "../"
   star      | "*"
+  two_stars | "**"
   any_char  | "?"
   class     | "[a]"
 }
 
-type Piece = token(Token) | choice(List<Piece>, List<Piece>)
-
-fn written(pieces: [Piece]) -> Text {
-  var text = ""
-  for piece in pieces {
-    match piece {
-      :token(token) => text.add(token.text)
-      :choice(left, right) => text.add("\{{written(left)},{written(right)}}")
-    }
-  }
-
-  text
+Token is Spelled {
+  fn spelling(self) -> Str { @text }
 }
 
-fn expanded(pieces: [Piece]) -> List<Text> {
-  [first, ..] = pieces else return [""]
-  heads: List<Text> = match first {
-    :token(token) => [token.text]
-    :choice(left, right) => expanded(left) + expanded(right)
-  }
+type Piece = pattern_trees.Piece<Token>
 
-  tails = expanded(pieces[1..])
-  Set.of(heads.flat_map(head => tails.map(tail => head + tail))).keys()
+fn alternatives_of(pieces: [Piece]) -> List<Text> {
+  expanded(pieces).map(tokens => tokens.map(token => token.text).join(""))
 }
 
 // The only letter in these tests that has a partner is `a`.
@@ -156,8 +143,8 @@ type Pieces = List<Piece> where written(it).size < 40
 
 test "generated patterns have the model's bases" (pieces: Pieces) {
   for ignore_case in [false, true] {
-    check(written(pieces), expanded(pieces), ignore_case)
-    check(written(pieces) + "/", expanded(pieces + [Piece.token(:slash)]), ignore_case)
+    check(written(pieces), alternatives_of(pieces), ignore_case)
+    check(written(pieces) + "/", alternatives_of(pieces + [Piece.token(:slash)]), ignore_case)
   }
 }
 

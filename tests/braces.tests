@@ -1,6 +1,7 @@
 // Tests braces on examples, and against their alternatives written out as text.
 import wildpath
 import ./helpers { is_match }
+import ./pattern_trees { Spelled, expanded, written }
 
 test is_match {
   `*.{png,svg}`, "a.png"     => true
@@ -72,35 +73,11 @@ table Token      | text: Str      | members: Str {
   any_char       | `?`            | `a,{}\*é𝄞`
 }
 
-type Piece = token(Token) | braces(List<Piece>, List<List<Piece>>)
-type Tokens = List<Token>
-
-fn written(pieces: [Piece]) -> Text {
-  var text = ""
-  for piece in pieces {
-    match piece {
-      :token(token) => text.add(token.text)
-      :braces(first, others) => {
-        text.add("\{{written(first)}")
-        for other in others { text.add(",{written(other)}") }
-        text.add("}")
-      }
-    }
-  }
-
-  text
+Token is Spelled {
+  fn spelling(self) -> Str { @text }
 }
 
-fn expanded(pieces: [Piece]) -> List<Tokens> {
-  [piece, ..] = pieces else return [[]]
-  heads: List<Tokens> = match piece {
-    :token(token) => [[token]]
-    :braces(first, others) => expanded(first) + others.flat_map(other => expanded(other))
-  }
-
-  tails = expanded(pieces[1..])
-  heads.flat_map(head => tails.map(tail => head + tail))
-}
+type Piece = pattern_trees.Piece<Token>
 
 fn model_matches(tokens: [Token], path: [Char]) -> Bool {
   if tokens.size != path.size { return false }

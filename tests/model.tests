@@ -1,6 +1,7 @@
 // Compares the package with a plain model, which expands every brace and then backtracks.
 import glob
 import wildpath
+import ./pattern_trees { Spelled, expanded, written }
 
 // `samples` holds two characters that the token matches, which differ unless it's a literal.
 table Token   | text: Str | samples: Str {
@@ -14,37 +15,12 @@ table Token   | text: Str | samples: Str {
   double_star | "**"      | "xy"
 }
 
-type Piece = token(Token) | choice(List<Piece>, List<Piece>) | choice_of_three(Token, Token, Token)
+Token is Spelled {
+  fn spelling(self) -> Str { @text }
+}
+
+type Piece = pattern_trees.Piece<Token>
 type Tokens = List<Token>
-
-fn written(pieces: [Piece]) -> Text {
-  var text = ""
-  for piece in pieces {
-    part = match piece {
-      :token(token) => "{token.text}"
-      :choice(left, right) => "\{{written(left)},{written(right)}}"
-      :choice_of_three(x, y, z) => "\{{x.text},{y.text},{z.text}}"
-    }
-
-    // Stars that were side by side would be read as one token.
-    if text.ends_with("*") and part.starts_with("*") { text.add(`{}`) }
-    text.add(part)
-  }
-
-  text
-}
-
-fn expanded(pieces: [Piece]) -> List<Tokens> {
-  [first, ..] = pieces else return [[]]
-  heads: List<Tokens> = match first {
-    :token(token) => [[token]]
-    :choice(left, right) => expanded(left) + expanded(right)
-    :choice_of_three(x, y, z) => [[x], [y], [z]]
-  }
-
-  tails = expanded(pieces[1..])
-  heads.flat_map(head => tails.map(tail => head + tail))
-}
 
 // Whether the tokens match all of the path from `at` on.
 fn model_matches(tokens: [Token], path: Str, ignore_case: Bool, at: Size = 0) -> Bool {
@@ -163,7 +139,7 @@ test "two stars agree with the model wherever braces cut them off from their sla
   for _ in 0..4 { pieces.push(:token(each(tokens))) }
   from = each(0..4)
   to = each(from + 1..5)
-  check_against_model(pieces[..from] + [Piece.choice(pieces[from..to], [])] + pieces[to..])
+  check_against_model(pieces[..from] + [Piece.braces(pieces[from..to], [[]])] + pieces[to..])
 }
 
 // The model takes exponential time, so it gets short patterns.
