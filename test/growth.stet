@@ -61,30 +61,27 @@ fn check(name: Str, job: fn(Size) -> Bool fails wildpath.ParseError) {
   if long_micros > allowed_ratio * short_micros { fail TooSlow { name, short_micros, long_micros } }
 }
 
-fn check_shape(shape: Shape) {
-  texts = [shape.text(200), shape.text(200 * scale)]
-  check("parse {shape}", size => wildpath.parse(texts[size]).base() == "")
-
-  patterns = [wildpath.parse(shape.text(50)), wildpath.parse(shape.text(50 * scale))]
-  paths = [path_of(16), path_of(16 * scale)]
-  check("match {shape}, by pattern", size => not patterns[size].matches(paths[0]))
-  check("match {shape}, by path", size => not patterns[0].matches(paths[size]))
-  check("skip {shape}, by pattern", size => not patterns[size].can_skip(paths[0]))
-  check("skip {shape}, by folder", size => not patterns[0].can_skip(paths[size]))
+fn name_with_case(name: Str, ignore_case: Bool) -> Text {
+  if ignore_case { "{name} in any case" } else { name }
 }
 
-// The paths are in upper case, so they keep a pattern's letters in play only if case is ignored.
-fn check_ignoring_case(shape: Shape) {
+fn check_shape(shape: Shape, ignore_case: Bool) {
+  name = name_with_case(shape.name, ignore_case)
   texts = [shape.text(200), shape.text(200 * scale)]
-  check("parse {shape} in any case", size => {
-    wildpath.parse(texts[size], ignore_case: true).base() == ""
+  check("parse {name}", size => wildpath.parse(texts[size], ignore_case).base() == "")
+
+  // A path in upper case keeps a pattern's letters in play only if case is ignored.
+  paths = [path_of(16), path_of(16 * scale)].map(path => if ignore_case {
+    path.upper_ascii()
+  } else {
+    path
   })
 
-  patterns = [50, 50 * scale].map(count => wildpath.parse(shape.text(count), ignore_case: true))
-  paths = [16, 16 * scale].map(count => path_of(count).upper_ascii())
-  check("match {shape} in any case, by pattern", size => not patterns[size].matches(paths[0]))
-  check("match {shape} in any case, by path", size => not patterns[0].matches(paths[size]))
-  check("skip {shape} in any case, by pattern", size => not patterns[size].can_skip(paths[0]))
+  patterns = [50, 50 * scale].map(count => wildpath.parse(shape.text(count), ignore_case))
+  check("match {name}, by pattern", size => not patterns[size].matches(paths[0]))
+  check("match {name}, by path", size => not patterns[0].matches(paths[size]))
+  check("skip {name}, by pattern", size => not patterns[size].can_skip(paths[0]))
+  check("skip {name}, by folder", size => not patterns[0].can_skip(paths[size]))
 }
 
 // Every entry is tried on the whole path, since none of them applies to it.
@@ -129,7 +126,7 @@ fn check_manifest(manifest: Manifest, ignore_case: Bool) {
     wildpath.parse_selection(["*.c"] + entries[..count] + ["!*.o"], ignore_case)
   })
 
-  name = if ignore_case { "{manifest} in any case" } else { "{manifest}" }
+  name = name_with_case(manifest.name, ignore_case)
   check("select from {name}", size => paths[..counts[size]].all(path => {
     selections[size].deciding_entry(path) is not none and not selections[size].selects("x{path}")
   }))
@@ -165,7 +162,7 @@ fn fixed_text(nesting: Nesting, first: Str, second: Str, count: Size) -> Text {
   "src/{braces}{"a".repeat(4 * count)}"
 }
 
-fn check_bases(nesting: Nesting) {
+fn check_shared_base(nesting: Nesting) {
   alternatives = ["", "a", "aa"]
   for first in alternatives {
     for second in alternatives {
@@ -213,9 +210,12 @@ fn check_names() {
 fn main() {
   // If braces were expanded, or matching backtracked, even a short input would never finish.
   tasks.isolated(limits: tasks.Limits { cpu: :total(2m) }, () => {
-    for shape in Shape.all { check_shape(shape) }
-    for shape in [Shape.combinations, :alternatives, :wide_negated] { check_ignoring_case(shape) }
-    for nesting in Nesting.all { check_bases(nesting) }
+    for shape in Shape.all { check_shape(shape, ignore_case: false) }
+    for shape in [Shape.combinations, :alternatives, :wide_negated] {
+      check_shape(shape, ignore_case: true)
+    }
+
+    for nesting in Nesting.all { check_shared_base(nesting) }
     for nesting in Nesting.all { check_too_many_bases(nesting) }
     check_selections()
     for manifest in Manifest.all {

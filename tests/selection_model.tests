@@ -132,20 +132,23 @@ test "generated lists agree with the model when case is ignored" (
   check_against_model(texts.map(text => text.upper_ascii()), ignore_case: true)
 }
 
-// Most of these entries are just paths, and several may name the same one.
-data Mostly { is_exclusion: Bool, is_upper: Bool, path: u8, has_star: (Bool, Bool) }
+// One entry in four ends with a star, so that the plain ones have others to take turns with.
+const endings: List<Text> = ["", "", "", "*"]
 
-fn Mostly.text(self) -> Text {
-  path = paths[Int(@path) % paths.size]
+// An entry made from one of `paths` and one of `endings`. Several may name the same path.
+data PathEntry { is_exclusion: Bool, is_upper: Bool, path_pick: u8, ending_pick: u8 }
+
+fn PathEntry.text(self) -> Text {
   mark = if @is_exclusion { "!" } else { "" }
-  star = if @has_star == (true, true) { "*" } else { "" }
-  mark + (if @is_upper { path.upper_ascii() } else { path.replace("é", `\é`) }) + star
+  path = paths[Int(@path_pick) % paths.size]
+  ending = endings[Int(@ending_pick) % endings.size]
+  mark + (if @is_upper { path.upper_ascii() } else { path.replace("é", `\é`) }) + ending
 }
 
-type MostlyList = List<Mostly> where it.size <= 12
+type PathEntries = List<PathEntry> where it.size <= 12
 
-test "lists of plain paths agree with the model" (first: Mostly, rest: MostlyList) {
-  texts = ([Mostly { ..first, is_exclusion: false }] + rest).map(entry => entry.text())
+test "lists of plain paths agree with the model" (first: PathEntry, rest: PathEntries) {
+  texts = ([PathEntry { ..first, is_exclusion: false }] + rest).map(entry => entry.text())
   check_against_model(texts, ignore_case: each(false, true))
 }
 
