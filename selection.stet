@@ -181,9 +181,11 @@ fn Entry.meets(self, condition: Condition, path: [Char]) -> Bool {
   }
 }
 
-// Returns every folder where a search should start. These are the bases that the inclusions would
-// have as alternatives of one pattern, less those that can be skipped. It fails if there are more
-// than 1,000 before any is left out.
+// Returns the bases that the inclusions would have as alternatives of one pattern, less those that
+// can be skipped. It fails if there are more than 1,000 before any is left out.
+//
+// If case matters, start a search from each. If it's ignored, a walk from them can miss files, so
+// start from the bases as they're written, as demo/main.stet does.
 pub fn Selection.bases(self) -> List<Text> fails TooManyBases {
   spec own = included_bases(@entries)
   claim terminates

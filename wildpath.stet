@@ -45,9 +45,8 @@ pub type Pattern { segments: List<Segment> }
   claim leads_forward(@segments)
 
 // Fails at the first mistake that it finds in the pattern. With `ignore_case`, each of the letters
-// A to Z counts as the same as its partner in a to z. No other character has a partner. The bases
-// then stop before the first letter, since a path may spell it either way. A walk from those can
-// miss files, so README.md shows how to start from the bases as they're written.
+// A to Z counts as the same as its partner in a to z. No other character has a partner. That also
+// changes where a search should start, as `Pattern.bases` says.
 pub fn parse(text: Str, ignore_case: Bool = false) -> Pattern fails ParseError {
   claim terminates
   claim if succeeds { result.segments.size <= 2 * text.size }
@@ -104,9 +103,12 @@ fn prefix_below(folder: Str) -> List<Char>? {
   prefix.char_list()
 }
 
-// Returns every folder where a search should start, in code point order. These are the bases of the
-// pattern's alternatives, less those that a walk from another reaches. Each is empty or ends with a
-// slash. It fails if there are more than 1,000 before any is left out.
+// Returns the bases of the pattern's alternatives in code point order, less those that a walk from
+// another reaches. Each is empty or ends with a slash. It fails if there are more than 1,000 before
+// any is left out.
+//
+// If case matters, start a search from each. If it's ignored, they stop before a letter, and a walk
+// from them can miss files, so start from the bases as they're written, as demo/main.stet does.
 pub fn Pattern.bases(self) -> List<Text> fails TooManyBases {
   claim terminates
   claim fails == (meaning.count_bases(@segments) > 1000)
