@@ -29,8 +29,6 @@ proof fn bases_as_texts(bases: [List<Char>], found: Set<Text>) {
   } by {
     prove every base in found {
       path.starts_with(base) == base.char_list().is_prefix_of(path.char_list())
-    } by {
-      text_lemmas.same_prefix(path, base)
     }
   }
 
