@@ -1,5 +1,5 @@
 // A program that uses the package. It starts in each of the selection's bases, and enters only the
-// folders that can't be skipped. README.md shows this code, for others to copy.
+// folders that can't be skipped. To copy it, change the last import to `local/wildpath`.
 import cli
 import io
 import system

@@ -101,11 +101,3 @@ test "whatever the pattern, the demo succeeds just if it was given a folder" wit
     expect run_command("{folder} {pattern}").exit_code == if folders.has(folder) { 0 } else { 1 }
   })
 }
-
-const readme: [u8] = embed "../README.md"
-const source: [u8] = embed "main.stet"
-
-test "the walker in README.md is the one that these tests run" {
-  code = source[source.find_bytes("import cli") else panic("the demo has no imports")..]
-  expect readme.contains(code.replace("import wildpath", "import local/wildpath"))
-}
